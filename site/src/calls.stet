@@ -1,0 +1,83 @@
+// The calls that the player gives, and how they pass from one voice to the next along a rope.
+
+pub type Effort = ease | steady | pull
+
+pub table Side | sign: Int {
+  left         | -1
+  straight     | 0
+  right        | 1
+}
+
+pub data Call { effort: Effort, side: Side = :straight }
+
+// What everyone is doing before the first call is given.
+pub const at_rest = Call { effort: :ease }
+
+// `calls` has every call so far, numbered from the oldest. `heard` has the number of the newest one
+// that has reached each hauler, starting with the hauler who is nearest to the wagon.
+pub type Relay { pub readonly calls: List<Call>, pub readonly heard: List<Int> }
+  claim @calls.size > 0
+  claim every number in @heard { 0 <= number < @calls.size }
+  // Calls never overtake: nobody has heard a call before everyone nearer the wagon has.
+  claim every far in 0..@heard.size {
+    every near in 0..far { @heard[near] >= @heard[far] }
+  }
+
+pub fn Relay.new(haulers: Size) -> Relay {
+  claim result.heard.size == haulers and result.calls == [at_rest]
+
+  Relay { calls: [at_rest], heard: List.filled(haulers, 0) }
+}
+
+pub fn Relay.latest(self) -> Call { @calls[@calls.size - 1] }
+
+// A key that's held is one call, so repeating the latest call adds nothing.
+pub fn Relay.give(edit self, call: Call) {
+  claim @latest() == call
+  claim @calls == if old @latest() == call { old @calls } else { old @calls + [call] }
+  claim @heard == old @heard
+
+  if call != @latest() { @calls.push(call) }
+}
+
+// The call that a hauler acts on, which is the newest that has reached them.
+pub fn Relay.call_for(self, hauler: Int) -> Call {
+  require 0 <= hauler < @heard.size
+  claim result == @calls[@heard[hauler]]
+
+  @calls[@heard[hauler]]
+}
+
+// How many haulers a call has reached.
+pub fn Relay.reach(self, number: Int) -> Int {
+  claim every hauler in 0..@heard.size { (hauler < result) == (@heard[hauler] >= number) }
+
+  @heard.partition_point(newest => newest >= number)
+}
+
+// The newest call known to the voice that a hauler listens to. The first hauler listens to the
+// player.
+spec fn Relay.known_behind(self, hauler: Int) -> Int {
+  require 0 <= hauler < @heard.size
+
+  if hauler == 0 { @calls.size - 1 } else { @heard[hauler - 1] }
+}
+
+// Each hauler who is listening takes the next call from the voice behind them, if there is one.
+pub fn Relay.pass_on(edit self, is_listening: [Bool]) {
+  require is_listening.size == @heard.size
+  claim @calls == old @calls and @heard.size == old @heard.size
+  claim every hauler in 0..@heard.size {
+    has_news = (old self).known_behind(hauler) > (old @heard)[hauler]
+    @heard[hauler] == (old @heard)[hauler] + if has_news and is_listening[hauler] { 1 } else { 0 }
+  }
+
+  // Nobody misses a call or goes back to an older one, however fast they're given.
+  claim every hauler in 0..@heard.size { 0 <= @heard[hauler] - (old @heard)[hauler] <= 1 }
+
+  // Going from the far end means that a call moves only one place.
+  for hauler in reverse 0..@heard.size {
+    behind = if hauler == 0 { @calls.size - 1 } else { @heard[hauler - 1] }
+    if behind > @heard[hauler] and is_listening[hauler] { @heard[hauler] += 1 }
+  }
+}
