@@ -1,0 +1,50 @@
+const pull = Call { effort: :pull }
+
+// A rope that runs east, and is taut apart from one span.
+fn rope_slack_at(slack: Int?) -> Rope {
+  var knots = List<Knot>(), x = 0.0
+  for gang in 0..=gang_count {
+    knots.push(Knot { point: Vector { x }, station: x, offset: 0.0 })
+    x += span_length(gang) - if slack == gang { 0.2 } else { 0.0 }
+  }
+
+  Rope(0.0, knots)
+}
+
+fn Rope.call_for_ticks(edit self, call: Call, ticks: Int) {
+  @give(call)
+  for tick in 0..ticks { @pass_tick(tick) }
+}
+
+test "the pull builds up as the call travels, and dies away as slowly" {
+  var rope = rope_slack_at(none)
+  rope.call_for_ticks(pull, 40)
+  expect rope.haul() == Haul { along: 400_000 }
+  rope.call_for_ticks(pull, 210)
+  expect rope.haul() == Haul { along: 2_500_000 }
+  rope.call_for_ticks(Call { effort: :ease }, 100)
+  expect rope.haul() == Haul { along: 1_500_000 }
+}
+
+test "haulers beyond a slack span add nothing" {
+  slack = each(0, 1, 7, 24)
+  var rope = rope_slack_at(slack)
+  rope.call_for_ticks(Call { effort: :pull, side: :left }, 250)
+  expect rope.haul() == Haul { along: slack * 85_000, across: slack * -100_000 }
+}
+
+test "winded haulers are weak and pass a call at half speed, until they've rested" {
+  var rope = rope_slack_at(none)
+  rope.call_for_ticks(pull, 1_800)
+  expect rope.haul() == Haul { along: 750_000 }
+  rope.call_for_ticks(Call { effort: :ease }, 100)
+  expect rope.relay.reach(2) == 50
+  rope.call_for_ticks(Call { effort: :ease }, 900)
+  expect rope.arms.all(left => left == arms.fresh)
+}
+
+test "the first hauler stands at the end of the bare rope, and the next is opposite" {
+  rope = rope_slack_at(none)
+  expect rope.grip(0).distance_to(Vector { x: 10.0, y: -0.4 }) < 0.001
+  expect rope.grip(1).distance_to(Vector { x: 10.23, y: 0.4 }) < 0.001
+}
