@@ -1,0 +1,85 @@
+// The wagon. It has no steering, so it rolls straight on unless the ropes skid it round.
+import ./quad { Quad }
+import ./rope { Rope }
+import ./vector { Vector }
+
+pub const ticks_per_second = 60
+pub const tick_seconds = 1.0 / F64(ticks_per_second)
+
+pub const length = 8.0
+pub const width = 5.0
+pub const top_speed = 7.0
+
+// The force of a thousand rested haulers. The resistances below are shares of it.
+const full_tug = 10_000_000.0
+const full_acceleration = 1.1
+const rolling_resistance = 0.14
+const hill_resistance = 0.24
+const resistance_per_speed = 0.145
+const resistance_per_spin = 0.6
+
+// These are in radians a second, and the seconds that the wagon takes to answer.
+const fastest_spin = 0.3
+const spin_lag = 0.7
+
+// What the ropes do to the front of the wagon, straight ahead and to its right.
+pub data Tug { ahead: Int = 0, across: Int = 0 }
+
+pub data Wagon { center: Vector, forward: Vector, speed: F64 = 0.0, spin: F64 = 0.0 }
+  where 0.0 <= speed <= top_speed
+
+pub fn Wagon.outline(self) -> Quad { Quad.rectangle(@center, @forward, length, width) }
+
+// The place that's `ahead` of the wagon's middle and `across` to its right.
+pub fn Wagon.point_at(self, ahead: F64, across: F64) -> Vector {
+  @center + @forward * ahead + @forward.to_the_right() * across
+}
+
+pub fn Wagon.ahead_of(self, point: Vector) -> F64 { @forward.dot(point - @center) }
+pub fn Wagon.right_of(self, point: Vector) -> F64 { @forward.cross(point - @center) }
+
+pub fn Wagon.tug_from(self, ropes: [Rope]) -> Tug {
+  claim if (every rope in ropes { not rope.is_taut(0) }) { result == Tug {} }
+
+  var tug = Tug {}
+  for rope in ropes {
+    haul = rope.haul()
+    direction = rope.span(0).unit()
+    ahead = (100.0 * @forward.dot(direction)).to_int_clamped(0, 100)
+    across = (100.0 * @forward.cross(direction)).to_int_clamped(-100, 100)
+    tug.ahead += haul.along * ahead / 100
+    tug.across += (haul.along * across * 3 / 4 + haul.across * ahead * 3 / 4) / 100
+  }
+
+  tug
+}
+
+// The wagon one tick later.
+pub fn Wagon.rolled(self, tug: Tug, is_uphill: Bool) -> Wagon {
+  claim if tug == Tug {} { result.speed <= @speed }
+
+  speed = @speed_after(tug, is_uphill)
+  spin = @spin_after(tug)
+  forward = @turned_by(spin * tick_seconds)
+  Wagon { center: @center + forward * (speed * tick_seconds), forward, speed, spin }
+}
+
+pub fn Wagon.turned_by(self, radians: F64) -> Vector {
+  (@forward + @forward.to_the_right() * radians).unit()
+}
+
+fn Wagon.speed_after(self, tug: Tug, is_uphill: Bool) -> F64 {
+  skid = if @spin.abs() < fastest_spin { @spin.abs() } else { fastest_spin }
+  slope = if is_uphill { hill_resistance } else { 0.0 }
+  resistance =
+    rolling_resistance + slope + @speed * resistance_per_speed + skid * resistance_per_spin
+  change = (F64(tug.ahead) / full_tug - resistance) * full_acceleration * tick_seconds
+  (@speed + change).clamp(0.0, top_speed)
+}
+
+// Wheels that are rolling skid more easily than wheels that stand still.
+fn Wagon.spin_after(self, tug: Tug) -> F64 {
+  ease_of_skid = min(0.35 + @speed / 3.0, 1.0)
+  wanted = (F64(tug.across) / full_tug).clamp(-1.0, 1.0) * fastest_spin * ease_of_skid
+  @spin + (wanted - @spin) * tick_seconds / spin_lag
+}
