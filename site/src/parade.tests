@@ -1,0 +1,44 @@
+import ./rope
+import ./wagon
+
+const pull = Call { effort: :pull }
+const ease = Call { effort: :ease }
+
+fn Parade.hold(edit self, call: Call, seconds: Int, town: Town) {
+  for _ in 0..seconds * wagon.ticks_per_second { @advance(call, town) }
+}
+
+test "the ropes start slack, and tighten from the wagon outward" {
+  town = Town(:mill)
+  var parade = Parade(town)
+  parade.hold(ease, 2, town)
+  expect parade.station == start_station and parade.ropes.all(line => line.taut_gangs() == 0)
+  parade.hold(pull, 2, town)
+  expect parade.ropes.all(line => 10 <= line.taut_gangs() <= 12)
+  parade.hold(pull, 3, town)
+  expect parade.ropes.all(line => line.taut_gangs() == rope.gang_count)
+  expect parade.wagon.speed > 1.5
+}
+
+test "the wagon goes on gathering speed after Ease is called, and then the ropes go slack" {
+  town = Town(:mill)
+  var parade = Parade(town)
+  parade.hold(pull, 5, town)
+  speed_at_call = parade.wagon.speed
+  parade.hold(ease, 1, town)
+  expect parade.wagon.speed > speed_at_call
+  parade.hold(ease, 4, town)
+  expect parade.ropes.all(line => line.taut_gangs() == 0) and parade.wagon.speed > 0.0
+}
+
+test "a sideways call moves the near gangs first, and the wagon after them" {
+  town = Town(:mill)
+  var parade = Parade(town)
+  parade.hold(pull, 5, town)
+  parade.hold(Call { effort: :pull, side: :right }, 2, town)
+  line = parade.ropes[1]
+  expect line.knots[4].offset > line.lane + 1.0 and line.knots[25].offset.is_near(line.lane, 0.1)
+  expect parade.wagon.center.x < 0.5
+  parade.hold(Call { effort: :pull, side: :right }, 3, town)
+  expect parade.wagon.center.x > 2.0
+}

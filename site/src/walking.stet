@@ -1,0 +1,100 @@
+// How the gangs carry a rope through the streets.
+import ./rope { Knot, Rope, gang_count, gang_size, span_length }
+import ./town { Town }
+import ./wagon { Wagon, tick_seconds }
+
+// Where the four ropes lie, in meters to the right of the middle.
+pub const lanes = [-2.4, -0.8, 0.8, 2.4]
+
+// These are in meters a second.
+const running_pace = 7.5
+const strolling_pace = 2.2
+const backing_pace = 0.8
+const sidestep_pace = 1.7
+
+// Gangs that aren't called aside drift back by this share of the way in a second.
+const homing = 0.4
+
+// How strongly a taut rope drags its gangs into a straight line.
+const straightening = 16.0
+
+// An easing gang lets its span sag to this share of its length, and is jostled on below the next.
+const slack_share = 0.92
+const crush_share = 0.8
+
+// The four ropes leave this much room between the outermost one and a wall.
+const elbow_room = 1.9
+
+// A slack rope that runs up the street from a wagon.
+pub fn lay_rope(lane: F64, wagon: Wagon, station: F64, town: Town) -> Rope {
+  var knots: List<Knot> = [hitch(lane, wagon, station, town)]
+  for gang in 0..gang_count {
+    along = knots[gang].station + span_length(gang) * slack_share
+    knots.push(Knot { point: town.street.point_at(along, lane), station: along, offset: lane })
+  }
+
+  Rope(lane, knots)
+}
+
+fn hitch(lane: F64, cart: Wagon, near: F64, town: Town) -> Knot {
+  point = cart.point_at(wagon.length / 2.0, lane * 0.7)
+  (station, offset) = town.street.locate(point, near)
+  Knot { point, station, offset }
+}
+
+// Moves every gang by a tick.
+pub fn walk(edit rope: Rope, cart: Wagon, town: Town) {
+  is_drawn = drawn_gangs(rope)
+  offsets = List.filled_by(gang_count, gang => next_offset(rope, gang, is_drawn[gang], town))
+  rope.move_knot(0, hitch(rope.lane, cart, rope.knots[0].station, town))
+  for gang in 0..gang_count {
+    behind = rope.knots[gang]
+
+    // A gang can't get further to the side than its span can reach.
+    reach = span_length(gang) * 0.7
+    offset = offsets[gang].clamp(behind.offset - reach, behind.offset + reach)
+    station = next_station(behind, rope.knots[gang + 1].station, offset, gang, is_drawn[gang], town)
+    rope.move_knot(gang + 1, Knot { point: town.street.point_at(station, offset), station, offset })
+  }
+}
+
+// A gang is drawn forward if it's pulling, or if a gang further out is and drags it along.
+fn drawn_gangs(rope: Rope) -> List<Bool> {
+  var is_drawn = List.filled(gang_count, false), is_dragged = false
+  for gang in reverse 0..gang_count {
+    is_drawn[gang] = is_dragged or rope.haul_of(gang, gang + 1).along > 0
+    is_dragged = is_drawn[gang]
+  }
+
+  is_drawn
+}
+
+fn next_offset(rope: Rope, gang: Int, is_drawn: Bool, town: Town) -> F64 {
+  knot = rope.knots[gang + 1]
+  side = rope.relay.call_for(gang * gang_size + gang_size / 2).side
+  var pace = F64(side.sign) * sidestep_pace + (rope.lane - knot.offset) * homing
+  if gang + 1 < gang_count {
+    kink = rope.span(gang + 1).unit() - rope.span(gang).unit()
+    drag = if is_drawn { straightening } else { straightening / 3.0 }
+    pace += drag * town.street.mark_at(knot.station).forward.cross(kink)
+  }
+
+  room = town.room_at(knot.station)
+  least = elbow_room - room.left + (rope.lane - lanes[0]) * 0.9
+  most = room.right - elbow_room - (lanes[3] - rope.lane) * 0.9
+  wanted = (knot.offset + pace * tick_seconds).clamp(least, max(least, most))
+  wanted.clamp(knot.offset - 3.0 * tick_seconds, knot.offset + 3.0 * tick_seconds)
+}
+
+// A drawn gang runs until its span is taut, and any other strolls along with some slack.
+fn next_station(behind: Knot, station: F64, offset: F64, gang: Int, is_drawn: Bool, town: Town) -> F64 {
+  length = span_length(gang)
+  gap = behind.point.distance_to(town.street.point_at(station, offset))
+  is_hurried = is_drawn or (gang > 0 and gap < length * crush_share)
+  pace = if is_hurried { running_pace } else { strolling_pace }
+  wanted = if is_drawn { length } else { length * slack_share }
+  step = (wanted - gap).clamp(-backing_pace * tick_seconds, pace * tick_seconds)
+
+  // The rope doesn't stretch, so a gang that has gone too far is pulled up short.
+  station + min(step, length - gap)
+}
