@@ -1,6 +1,7 @@
 // A whole parade, which moves on a tick at a time.
 import ./calls { Call }
 import ./rope { Rope }
+import ./scrapes { Scrapes }
 import ./town { Town }
 import ./wagon { Wagon }
 import ./walking
@@ -10,6 +11,7 @@ pub const start_station = 20.0
 pub type Parade {
   pub readonly wagon: Wagon,
   pub readonly ropes: List<Rope>,
+  pub readonly scrapes: Scrapes = Scrapes(),
   pub readonly station: F64 = start_station,
   pub readonly ticks: Int = 0,
 }
@@ -41,4 +43,5 @@ fn Parade.roll(edit self, town: Town) {
   claim if (every rope in @ropes { not rope.is_taut(0) }) { @wagon.speed <= old @wagon.speed }
 
   @wagon = @wagon.rolled(@wagon.tug_from(@ropes), town.leg_at(@station).is_uphill)
+  for touch in scrapes.fend_off(edit @wagon, @station, town) { @scrapes.record(touch, @ticks) }
 }

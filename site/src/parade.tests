@@ -1,3 +1,4 @@
+import ./calls { Side }
 import ./rope
 import ./wagon
 
@@ -41,4 +42,13 @@ test "a sideways call moves the near gangs first, and the wagon after them" {
   expect parade.wagon.center.x < 0.5
   parade.hold(Call { effort: :pull, side: :right }, 3, town)
   expect parade.wagon.center.x > 2.0
+}
+
+test "a call that's held too long puts the wagon into the houses on that side" {
+  side = each(Side.left, Side.right)
+  town = Town(:mill)
+  var parade = Parade(town)
+  parade.hold(Call { effort: :pull, side }, 16, town)
+  expect parade.scrapes.all.size > 0
+  expect parade.scrapes.all.all(scrape => town.blocks[scrape.block].side == side)
 }

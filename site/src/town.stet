@@ -13,7 +13,7 @@ const usual_frontage = 8.0
 const room_taper = 0.3
 
 // Something solid. The first edge of its outline faces the street, and a house has no `prop`.
-pub data Block { outline: Quad, center: Vector, prop: Prop?, name: Text, leg: Int }
+pub data Block { outline: Quad, center: Vector, prop: Prop?, name: Text, leg: Int, side: Side }
 
 // How far a crowd can spread to each side of the street's line.
 pub data Room { left: F64, right: F64 }
@@ -88,7 +88,7 @@ fn row_of_houses(legs: [Leg], leg: Int, side: Side, edit rng: Rng) -> List<Block
     (first, second) = if side == :right { (wall, next) } else { (next, wall) }
     outline = Quad { corners: [first.0, second.0, second.1, first.1] }
     name = "house no. {2 * number - if side == :left { 1 } else { 0 }}"
-    houses.push(Block { outline, center: outline.center(), prop: none, name, leg })
+    houses.push(Block { outline, center: outline.center(), prop: none, name, leg, side })
     wall = next
   }
 
@@ -100,7 +100,7 @@ fn place_fixture(fixture: Fixture, stretch: Stretch, width: F64, leg: Int) -> Bl
   outward = stretch.forward.to_the_right() * F64(fixture.side.sign)
   center = stretch.start + stretch.forward * fixture.at + outward * ((width - prop.depth) / 2.0)
   outline = Quad.rectangle(center, -outward, prop.depth, prop.length)
-  Block { outline, center, prop, name: fixture.name, leg }
+  Block { outline, center, prop, name: fixture.name, leg, side: fixture.side }
 }
 
 fn measure_rooms(street: Street, legs: [Leg], blocks: [Block]) -> List<Room> {

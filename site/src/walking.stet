@@ -87,7 +87,14 @@ fn next_offset(rope: Rope, gang: Int, is_drawn: Bool, town: Town) -> F64 {
 }
 
 // A drawn gang runs until its span is taut, and any other strolls along with some slack.
-fn next_station(behind: Knot, station: F64, offset: F64, gang: Int, is_drawn: Bool, town: Town) -> F64 {
+fn next_station(
+  behind: Knot,
+  station: F64,
+  offset: F64,
+  gang: Int,
+  is_drawn: Bool,
+  town: Town,
+) -> F64 {
   length = span_length(gang)
   gap = behind.point.distance_to(town.street.point_at(station, offset))
   is_hurried = is_drawn or (gang > 0 and gap < length * crush_share)

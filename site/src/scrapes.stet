@@ -1,0 +1,88 @@
+// What happens when the wagon meets a wall, and the record that's kept of it.
+import ./quad { Overlap }
+import ./town { Town }
+import ./vector { Vector }
+import ./wagon { Wagon, tick_seconds, ticks_per_second }
+
+// No block whose middle is further than this from the wagon's can be touching it.
+const widest_reach = 20.0
+
+// A wall doesn't slow the wagon below this speed, so it can always be ground past.
+const grinding_speed = 0.9
+
+// `block` is a position among the town's blocks.
+pub data Touch { block: Int, point: Vector, speed: F64 }
+
+// Moves the wagon off whatever it has run into, and says what that was.
+pub fn fend_off(edit cart: Wagon, station: F64, town: Town) -> List<Touch> {
+  claim cart.speed <= old cart.speed
+
+  var touches = List<Touch>()
+  for index, block in town.blocks {
+    if (block.center - cart.center).length() > widest_reach { continue }
+    overlap = cart.outline().overlap(block.outline) else continue
+    touches.push(Touch { block: index, point: overlap.point, speed: cart.speed })
+    inward = town.street.mark_at(station).forward.to_the_right() * F64(-block.side.sign)
+    cart = glanced(cart, overlap, inward, F64(-block.side.sign))
+  }
+
+  touches
+}
+
+// The harder the wagon is driven into something, the more it's slowed, and the further it slides
+// and turns toward the open street.
+fn glanced(cart: Wagon, overlap: Overlap, inward: Vector, turn: F64) -> Wagon {
+  squareness = (-cart.forward.dot(overlap.way_out)).clamp(0.0, 1.0)
+  leverage = (cart.ahead_of(overlap.point) / wagon.length).clamp(0.0, 0.5)
+  slowed = cart.speed * (1.0 - (0.25 + 4.0 * squareness) * tick_seconds)
+  Wagon {
+    ..cart,
+    center: cart.center + (overlap.way_out + inward * squareness) * overlap.depth,
+    forward: cart.turned_by(turn * overlap.depth * leverage * 0.25),
+    speed: if grinding_speed < slowed < cart.speed { slowed } else { cart.speed },
+  }
+}
+
+// One unbroken brush with one block. `speed` is the wagon's as it began.
+pub data Scrape {
+  block: Int,
+  start: Vector,
+  end: Vector,
+  speed: F64,
+  first_tick: Int,
+  last_tick: Int,
+}
+
+pub type Scrapes { pub readonly all: List<Scrape> = [] }
+
+pub fn Scrapes.new() -> Scrapes { Scrapes {} }
+
+// A touch within a second of the last one on the same block is part of the same scrape.
+pub fn Scrapes.record(edit self, touch: Touch, tick: Int) {
+  spec goes_on = any scrape in old @all {
+    scrape.block == touch.block and tick - scrape.last_tick <= 60
+  }
+
+  claim @all.size == old @all.size + if goes_on { 0 } else { 1 }
+  claim any scrape in @all { scrape.block == touch.block and scrape.last_tick == tick }
+
+  // No scrape is ever lost, or moved to another place or time.
+  claim every index, before in old @all {
+    identical(@all[index], Scrape {
+      ..before,
+      end: @all[index].end,
+      last_tick: @all[index].last_tick,
+    })
+  }
+
+  ongoing = @all.find_last_where(scrape => {
+    scrape.block == touch.block and tick - scrape.last_tick <= ticks_per_second
+  })
+
+  if ongoing is some(index) {
+    @all[index] = Scrape { ..@all[index], end: touch.point, last_tick: tick }
+  } else {
+    Touch { block, point, speed } = touch
+    @all.push(Scrape { block, start: point, end: point, speed, first_tick: tick, last_tick: tick })
+  }
+}
