@@ -1,0 +1,46 @@
+// The marshal rides at the front with a whistle and a brake, and looks out for anyone who won't get
+// clear in time.
+import ./cordon { Cordon }
+import ./vector { Vector }
+import ./wagon { Wagon, tick_seconds }
+
+// The brake takes off this many meters a second in each second.
+const braking = 4.0
+
+// The marshal aims to stop this far short, in meters.
+const margin = 1.0
+
+// Where and when the marshal blew the whistle.
+pub data Halt { point: Vector, tick: Int }
+
+pub type Marshal { pub readonly is_halting: Bool = false, pub readonly halts: List<Halt> = [] }
+
+pub fn Marshal.new() -> Marshal { Marshal {} }
+
+fn is_in_danger(cart: Wagon, person: Vector) -> Bool {
+  stopping_distance = cart.speed * cart.speed / (2.0 * braking)
+  0.0 < cart.ahead_of(person) < wagon.length / 2.0 + margin + stopping_distance
+    and cart.right_of(person).abs() < wagon.width / 2.0 + cordon.gap
+}
+
+// Once the whistle has gone, the brake stays on until the wagon is still and the way is clear.
+pub fn Marshal.look_out(edit self, scene: Cordon, tick: Int) {
+  if scene.people.any(person => is_in_danger(scene.wagon, person)) {
+    @whistle(scene.wagon, tick)
+  } else if scene.wagon.speed == 0.0 {
+    @is_halting = false
+  }
+}
+
+pub fn Marshal.whistle(edit self, cart: Wagon, tick: Int) {
+  if not @is_halting { @halts.push(Halt { point: cart.center, tick }) }
+  @is_halting = true
+}
+
+// The wagon one tick later with its brake on, which holds against any pull.
+pub fn braked(cart: Wagon) -> Wagon {
+  claim result.speed < cart.speed or result.speed == 0.0
+
+  speed = max(cart.speed - braking * tick_seconds, 0.0)
+  Wagon { ..cart, center: cart.point_at(speed * tick_seconds, 0.0), speed, spin: 0.0 }
+}
