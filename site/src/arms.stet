@@ -18,16 +18,16 @@ type Percent = Int where 0 <= it <= 100
 table shares(effort: Effort, is_sideways: Bool) -> (Percent, Percent) {
   :ease   | _     => (0, 0)
   :steady | false => (55, 0)
-  :steady | true  => (50, 65)
+  :steady | true  => (55, 65)
   :pull   | false => (100, 0)
-  :pull   | true  => (85, 100)
+  :pull   | true  => (90, 100)
 }
 
 // What a hauler's arms gain in a tick.
 table recovery(effort: Effort, is_sideways: Bool) -> Int {
   :ease   | _     => 22
   :steady | false => 3
-  :steady | true  => -3
+  :steady | true  => -2
   :pull   | false => -7
   :pull   | true  => -10
 }

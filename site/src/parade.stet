@@ -1,17 +1,29 @@
 // A whole parade, which moves on a tick at a time.
 import ./calls { Call }
+import ./cordon { Cordon, Pace }
+import ./marshal { Marshal }
+import ./onlookers { Onlooker }
 import ./rope { Rope }
 import ./scrapes { Scrapes }
 import ./town { Town }
+import ./vector { Vector }
 import ./wagon { Wagon }
 import ./walking
 
 pub const start_station = 20.0
 
+const hauler_pace = Pace { walking: 9.0, dodging: 4.0 }
+const ticks_between_tracks = 20
+
+// The cordon's people are the haulers, rope by rope, and then the onlookers. `trail` has where the
+// wagon has been, and `station` says how far along the street it is now.
 pub type Parade {
-  pub readonly wagon: Wagon,
+  pub readonly cordon: Cordon,
   pub readonly ropes: List<Rope>,
+  pub readonly onlookers: List<Onlooker>,
+  pub readonly marshal: Marshal = Marshal(),
   pub readonly scrapes: Scrapes = Scrapes(),
+  pub readonly trail: List<Vector> = [],
   pub readonly station: F64 = start_station,
   pub readonly ticks: Int = 0,
 }
@@ -20,28 +32,75 @@ pub fn Parade.new(town: Town) -> Parade {
   start = town.street.mark_at(start_station)
   cart = Wagon { center: start.point, forward: start.forward }
   ropes = walking.lanes.map(lane => walking.lay_rope(lane, cart, start_station, town))
-  Parade { wagon: cart, ropes }
+  watching = onlookers.gather(town)
+  var people =
+    ropes.flat_map(line => List.filled_by(rope.hauler_count, hauler => line.grip(hauler)))
+  for onlooker in watching { people.push(onlooker.goal(head_station(ropes))) }
+
+  Parade {
+    cordon: Cordon(cart, people) else panic("someone starts under the wagon"),
+    ropes,
+    onlookers: watching,
+  }
 }
+
+fn head_station(ropes: [Rope]) -> F64 { ropes[0].knots[rope.gang_count].station }
+
+pub fn Parade.wagon(self) -> Wagon { @cordon.wagon }
 
 pub fn Parade.is_home(self, town: Town) -> Bool { @station >= town.street.finish }
 
+// Where a rope's haulers start among the cordon's people.
+pub fn first_hauler(rope_index: Int) -> Int { rope_index * rope.hauler_count }
+
+pub fn Parade.first_onlooker(self) -> Int { first_hauler(@ropes.size) }
+
 // `call` is what the player is calling during this tick.
 pub fn Parade.advance(edit self, call: Call, town: Town) {
-  for edit rope in @ropes {
-    rope.give(call)
-    rope.pass_tick(@ticks)
-    walking.walk(edit rope, @wagon, town)
+  // Only taut ropes pull the wagon.
+  claim if (every line in @ropes { not line.is_taut(0) }) { @wagon().speed <= old @wagon().speed }
+
+  for edit line in @ropes {
+    line.give(call)
+    line.pass_tick(@ticks)
+    walking.walk(edit line, @cordon.wagon, town)
   }
 
-  @roll(town)
-  @station = town.street.locate(@wagon.center, @station).0
+  walk_everyone(edit @cordon, @ropes, @onlookers)
+  @marshal.look_out(@cordon, @ticks)
+  @move_wagon(town)
+  @station = town.street.locate(@wagon().center, @station).0
+  if @ticks % ticks_between_tracks == 0 { @trail.push(@wagon().center) }
   @ticks += 1
 }
 
-fn Parade.roll(edit self, town: Town) {
-  // Only taut ropes pull the wagon.
-  claim if (every rope in @ropes { not rope.is_taut(0) }) { @wagon.speed <= old @wagon.speed }
+fn walk_everyone(edit scene: Cordon, ropes: [Rope], watching: [Onlooker]) {
+  claim identical(scene.wagon, old scene.wagon)
 
-  @wagon = @wagon.rolled(@wagon.tug_from(@ropes), town.leg_at(@station).is_uphill)
-  for touch in scrapes.fend_off(edit @wagon, @station, town) { @scrapes.record(touch, @ticks) }
+  for index, line in ropes {
+    for hauler in 0..rope.hauler_count {
+      scene.walk(first_hauler(index) + hauler, line.grip(hauler), hauler_pace)
+    }
+  }
+
+  head = head_station(ropes)
+  for index, onlooker in watching {
+    scene.walk(first_hauler(ropes.size) + index, onlooker.goal(head), onlooker.pace())
+  }
+}
+
+fn Parade.move_wagon(edit self, town: Town) {
+  cart = @wagon()
+  var moved = if @marshal.is_halting {
+    marshal.braked(cart)
+  } else {
+    cart.rolled(cart.tug_from(@ropes), town.leg_at(@station).is_uphill)
+  }
+
+  touches = scrapes.fend_off(edit moved, @station, town)
+  if @cordon.move_wagon(moved) {
+    for touch in touches { @scrapes.record(touch, @ticks) }
+  } else {
+    @marshal.whistle(cart, @ticks)
+  }
 }

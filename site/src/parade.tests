@@ -18,18 +18,18 @@ test "the ropes start slack, and tighten from the wagon outward" {
   expect parade.ropes.all(line => 10 <= line.taut_gangs() <= 12)
   parade.hold(pull, 3, town)
   expect parade.ropes.all(line => line.taut_gangs() == rope.gang_count)
-  expect parade.wagon.speed > 1.5
+  expect parade.wagon().speed > 1.5
 }
 
 test "the wagon goes on gathering speed after Ease is called, and then the ropes go slack" {
   town = Town(:mill)
   var parade = Parade(town)
   parade.hold(pull, 5, town)
-  speed_at_call = parade.wagon.speed
+  speed_at_call = parade.wagon().speed
   parade.hold(ease, 1, town)
-  expect parade.wagon.speed > speed_at_call
+  expect parade.wagon().speed > speed_at_call
   parade.hold(ease, 4, town)
-  expect parade.ropes.all(line => line.taut_gangs() == 0) and parade.wagon.speed > 0.0
+  expect parade.ropes.all(line => line.taut_gangs() == 0) and parade.wagon().speed > 0.0
 }
 
 test "a sideways call moves the near gangs first, and the wagon after them" {
@@ -39,9 +39,9 @@ test "a sideways call moves the near gangs first, and the wagon after them" {
   parade.hold(Call { effort: :pull, side: :right }, 2, town)
   line = parade.ropes[1]
   expect line.knots[4].offset > line.lane + 1.0 and line.knots[25].offset.is_near(line.lane, 0.1)
-  expect parade.wagon.center.x < 0.5
+  expect parade.wagon().center.x < 0.5
   parade.hold(Call { effort: :pull, side: :right }, 3, town)
-  expect parade.wagon.center.x > 2.0
+  expect parade.wagon().center.x > 2.0
 }
 
 test "a call that's held too long puts the wagon into the houses on that side" {
@@ -51,4 +51,37 @@ test "a call that's held too long puts the wagon into the houses on that side" {
   parade.hold(Call { effort: :pull, side }, 16, town)
   expect parade.scrapes.all.size > 0
   expect parade.scrapes.all.all(scrape => town.blocks[scrape.block].side == side)
+}
+
+test "a thousand haulers keep their places on the ropes, and onlookers clear the street for them" {
+  town = Town(:mill)
+  var parade = Parade(town)
+  expect parade.first_onlooker() == 1_000
+  for _ in 0..15 {
+    parade.hold(pull, 1, town)
+    people = parade.cordon.people
+    for index, line in parade.ropes {
+      expect people[first_hauler(index) + 17].distance_to(line.grip(17)) < 0.01
+      head = line.knots[rope.gang_count].point
+      expect people[1_000..].all(onlooker => onlooker.distance_to(head) > 1.0)
+    }
+  }
+}
+
+test "the marshal stops a wagon that's run at an elder, and lets it go once they're clear" {
+  town = Town(:mill)
+  var parade = Parade(town)
+
+  // An elder stands at the curb where this turn ends up.
+  parade.hold(pull, 12, town)
+  while not parade.marshal.is_halting and parade.ticks < 1_200 {
+    parade.advance(Call { effort: :pull, side: :right }, town)
+  }
+
+  expect parade.marshal.halts.size == 1 and parade.wagon().speed > 3.0
+  while parade.marshal.is_halting and parade.ticks < 1_500 { parade.advance(pull, town) }
+
+  expect parade.wagon().speed < 0.1
+  parade.hold(pull, 3, town)
+  expect parade.wagon().speed > 0.2
 }

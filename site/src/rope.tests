@@ -30,7 +30,7 @@ test "haulers beyond a slack span add nothing" {
   slack = each(0, 1, 7, 24)
   var rope = rope_slack_at(slack)
   rope.call_for_ticks(Call { effort: :pull, side: :left }, 250)
-  expect rope.haul() == Haul { along: slack * 85_000, across: slack * -100_000 }
+  expect rope.haul() == Haul { along: slack * 90_000, across: slack * -100_000 }
 }
 
 test "winded haulers are weak and pass a call at half speed, until they've rested" {

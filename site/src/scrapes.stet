@@ -38,7 +38,7 @@ fn glanced(cart: Wagon, overlap: Overlap, inward: Vector, turn: F64) -> Wagon {
   Wagon {
     ..cart,
     center: cart.center + (overlap.way_out + inward * squareness) * overlap.depth,
-    forward: cart.turned_by(turn * overlap.depth * leverage * 0.25),
+    forward: cart.turned_by(turn * overlap.depth * leverage * 0.6),
     speed: if grinding_speed < slowed < cart.speed { slowed } else { cart.speed },
   }
 }

@@ -12,14 +12,14 @@ pub const top_speed = 7.0
 
 // The force of a thousand rested haulers. The resistances below are shares of it.
 const full_tug = 10_000_000.0
-const full_acceleration = 1.1
-const rolling_resistance = 0.14
+const full_acceleration = 1.3
+const rolling_resistance = 0.15
 const hill_resistance = 0.24
-const resistance_per_speed = 0.145
-const resistance_per_spin = 0.6
+const resistance_per_speed = 0.115
+const resistance_per_spin = 0.25
 
 // These are in radians a second, and the seconds that the wagon takes to answer.
-const fastest_spin = 0.3
+const fastest_spin = 0.33
 const spin_lag = 0.7
 
 // What the ropes do to the front of the wagon, straight ahead and to its right.
@@ -48,7 +48,7 @@ pub fn Wagon.tug_from(self, ropes: [Rope]) -> Tug {
     ahead = (100.0 * @forward.dot(direction)).to_int_clamped(0, 100)
     across = (100.0 * @forward.cross(direction)).to_int_clamped(-100, 100)
     tug.ahead += haul.along * ahead / 100
-    tug.across += (haul.along * across * 3 / 4 + haul.across * ahead * 3 / 4) / 100
+    tug.across += (haul.along * across / 3 + haul.across * ahead) / 100
   }
 
   tug

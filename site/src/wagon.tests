@@ -14,9 +14,9 @@ test "with no pull it stays where it is, even on the hill" {
 
 test "a hundred haulers can't shift it, and a thousand take their time" {
   expect parked.after(5, Tug { ahead: 1_000_000 }) == parked
-  expect 0.8 < parked.after(1, hardest).speed < 1.0
-  expect 5.0 < parked.after(20, hardest).speed < 6.0
-  expect parked.after(20, hardest, is_uphill: true).speed < 4.3
+  expect 1.0 < parked.after(1, hardest).speed < 1.1
+  expect 5.6 < parked.after(10, hardest).speed < 5.8
+  expect 4.0 < parked.after(10, hardest, is_uphill: true).speed < 4.2
 }
 
 test "it coasts a long way in a straight line" {
