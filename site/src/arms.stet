@@ -29,10 +29,10 @@ table recovery(effort: Effort, is_sideways: Bool) -> Int {
   :steady | false => 3
   :steady | true  => -2
   :pull   | false => -7
-  :pull   | true  => -10
+  :pull   | true  => -9
 }
 
-fn strength(arms: Arms) -> Percent { 30 + 70 * min(arms, tiring) / tiring }
+fn strength(arms: Arms) -> Percent { 40 + 60 * min(arms, tiring) / tiring }
 
 pub fn pull_along(call: Call, arms: Arms) -> Force {
   claim (result == 0) == (call.effort == :ease)
@@ -61,4 +61,4 @@ pub proof fn rest_never_weakens(call: Call, tired: Arms, rested: Arms) {
 
 expect pull_along(Call { effort: :pull }, fresh) == full_force
 expect pull_along(Call { effort: :pull }, 0) < pull_along(Call { effort: :steady }, fresh)
-expect pull_across(Call { effort: :pull, side: :left }, 3_500) == -6_500
+expect pull_across(Call { effort: :pull, side: :left }, 3_500) == -7_000

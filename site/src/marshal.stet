@@ -27,8 +27,8 @@ fn is_in_danger(cart: Wagon, person: Vector) -> Bool {
 pub fn Marshal.look_out(edit self, scene: Cordon, tick: Int) {
   if scene.people.any(person => is_in_danger(scene.wagon, person)) {
     @whistle(scene.wagon, tick)
-  } else if scene.wagon.speed == 0.0 {
-    @is_halting = false
+  } else if @is_halting and scene.wagon.speed == 0.0 {
+    @is_halting = scene.people.any(person => cordon.is_in_the_way(scene.wagon, person))
   }
 }
 

@@ -79,7 +79,7 @@ test "the marshal stops a wagon that's run at an elder, and lets it go once they
   }
 
   expect parade.marshal.halts.size == 1 and parade.wagon().speed > 3.0
-  while parade.marshal.is_halting and parade.ticks < 1_500 { parade.advance(pull, town) }
+  while parade.marshal.is_halting and parade.ticks < 1_800 { parade.advance(pull, town) }
 
   expect parade.wagon().speed < 0.1
   parade.hold(pull, 3, town)

@@ -36,7 +36,7 @@ test "haulers beyond a slack span add nothing" {
 test "winded haulers are weak and pass a call at half speed, until they've rested" {
   var rope = rope_slack_at(none)
   rope.call_for_ticks(pull, 1_800)
-  expect rope.haul() == Haul { along: 750_000 }
+  expect rope.haul() == Haul { along: 1_000_000 }
   rope.call_for_ticks(Call { effort: :ease }, 100)
   expect rope.relay.reach(2) == 50
   rope.call_for_ticks(Call { effort: :ease }, 900)

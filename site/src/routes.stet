@@ -23,9 +23,9 @@ pub data Leg {
 
 // The town bell rings `bell_seconds` after the start.
 pub table Route | title: Str         | summary: Str                                   | bell_seconds: Int {
-  mill          | "Miller's Lane"    | "Two wide bends, to learn the ropes."          | 90
-  market        | "The Market Round" | "Three square corners, and stalls in the way." | 145
-  chapel        | "Chapel Hill"      | "A long climb, tight turns and the old gate."  | 180
+  mill          | "Miller's Lane"    | "Two wide bends, to learn the ropes."          | 85
+  market        | "The Market Round" | "Three square corners, and stalls in the way." | 125
+  chapel        | "Chapel Hill"      | "A long climb, tight turns and the old gate."  | 150
 }
 
 pub fn Route.legs(self) -> List<Leg> {

@@ -13,13 +13,13 @@ pub const top_speed = 7.0
 // The force of a thousand rested haulers. The resistances below are shares of it.
 const full_tug = 10_000_000.0
 const full_acceleration = 1.3
-const rolling_resistance = 0.15
-const hill_resistance = 0.24
-const resistance_per_speed = 0.115
+const rolling_resistance = 0.11
+const hill_resistance = 0.2
+const resistance_per_speed = 0.125
 const resistance_per_spin = 0.25
 
 // These are in radians a second, and the seconds that the wagon takes to answer.
-const fastest_spin = 0.33
+const fastest_spin = 0.3
 const spin_lag = 0.7
 
 // What the ropes do to the front of the wagon, straight ahead and to its right.
@@ -48,7 +48,9 @@ pub fn Wagon.tug_from(self, ropes: [Rope]) -> Tug {
     ahead = (100.0 * @forward.dot(direction)).to_int_clamped(0, 100)
     across = (100.0 * @forward.cross(direction)).to_int_clamped(-100, 100)
     tug.ahead += haul.along * ahead / 100
-    tug.across += (haul.along * across / 3 + haul.across * ahead) / 100
+
+    // A rope has to be well off the wagon's line before it does much to turn it.
+    tug.across += haul.across + haul.along * across * (15 + across.abs() / 2) / 10_000
   }
 
   tug
@@ -79,7 +81,7 @@ fn Wagon.speed_after(self, tug: Tug, is_uphill: Bool) -> F64 {
 
 // Wheels that are rolling skid more easily than wheels that stand still.
 fn Wagon.spin_after(self, tug: Tug) -> F64 {
-  ease_of_skid = min(0.35 + @speed / 3.0, 1.0)
+  ease_of_skid = min(0.6 + @speed / 5.0, 1.0)
   wanted = (F64(tug.across) / full_tug).clamp(-1.0, 1.0) * fastest_spin * ease_of_skid
   @spin + (wanted - @spin) * tick_seconds / spin_lag
 }

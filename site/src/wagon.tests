@@ -16,7 +16,7 @@ test "a hundred haulers can't shift it, and a thousand take their time" {
   expect parked.after(5, Tug { ahead: 1_000_000 }) == parked
   expect 1.0 < parked.after(1, hardest).speed < 1.1
   expect 5.6 < parked.after(10, hardest).speed < 5.8
-  expect 4.0 < parked.after(10, hardest, is_uphill: true).speed < 4.2
+  expect 4.3 < parked.after(10, hardest, is_uphill: true).speed < 4.5
 }
 
 test "it coasts a long way in a straight line" {
