@@ -1,0 +1,68 @@
+// A camera that hangs above the town and looks down at a slant.
+import ../rules/parade { Parade }
+import ../rules/vector { Vector }
+
+// A place on the ground, and a height above it.
+pub data Point { ground: Vector, z: F64 = 0.0 }
+
+// A place on the screen. `scale` is how many pixels a meter takes up there.
+pub data Spot { x: F64, y: F64, scale: F64 }
+
+pub data Screen { width: F64, height: F64 }
+
+// The camera is over `foot`, and what it aims at appears at `middle`.
+pub data Camera {
+  screen: Screen,
+  middle: Vector,
+  foot: Vector,
+  height: F64,
+  forward: Vector,
+  tilt: Vector,
+  focal_length: F64,
+}
+
+fn aimed_at(target: Vector, forward: Vector, distance: F64, height: F64, screen: Screen) -> Camera {
+  Camera {
+    screen,
+    middle: Vector { x: screen.width / 2.0, y: screen.height / 2.0 },
+    foot: target - forward * distance,
+    height,
+    forward,
+    tilt: Vector { x: distance, y: height }.unit(),
+    focal_length: min(screen.height * 1.2, screen.width * 1.9),
+  }
+}
+
+// The direction that keeps both the wagon and the bulk of the ropes in view.
+pub fn best_direction(parade: Parade) -> Vector {
+  cart = parade.wagon()
+  along_ropes = (parade.ropes[1].knots[16].point - cart.center).unit()
+  cart.forward.mix(along_ropes, 0.7).unit()
+}
+
+// The player's view, from above and behind the wagon.
+pub fn Camera.behind(wagon: Vector, forward: Vector, screen: Screen) -> Camera {
+  aimed_at(wagon + forward * 16.0, forward, 50.0, 46.0, screen)
+}
+
+pub fn Camera.project(self, point: Point) -> Spot {
+  from_foot = point.ground - @foot
+  ahead = @forward.dot(from_foot)
+  below = @height - point.z
+
+  // Anything that's nearly level with the lens is far off the screen, so it needn't be exact.
+  scale = @focal_length / max(ahead * @tilt.x + below * @tilt.y, 2.0)
+  Spot {
+    x: @middle.x + @forward.cross(from_foot) * scale,
+    y: @middle.y + (below * @tilt.x - ahead * @tilt.y) * scale,
+    scale,
+  }
+}
+
+// Whether anything within `radius` meters of a place might be on the screen.
+pub fn Camera.sees(self, ground: Vector, radius: F64) -> Bool {
+  if @forward.dot(ground - @foot) < 0.0 { return false }
+  spot = @project(Point { ground })
+  margin = radius * spot.scale
+  -margin < spot.x < @screen.width + margin and -margin < spot.y < @screen.height + margin
+}
