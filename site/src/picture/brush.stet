@@ -5,7 +5,7 @@ import ./camera { Camera, Point, Spot }
 import ./model { Model }
 
 // Details are drawn where a meter takes up more than this share of the focal length.
-const detail_scale = 0.0095
+const detail_scale = 0.009
 
 pub data Brush { pen: CanvasRenderingContext2D, camera: Camera }
 

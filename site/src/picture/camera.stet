@@ -42,7 +42,7 @@ pub fn best_direction(parade: Parade) -> Vector {
 
 // The player's view, from above and behind the wagon.
 pub fn Camera.behind(wagon: Vector, forward: Vector, screen: Screen) -> Camera {
-  aimed_at(wagon + forward * 16.0, forward, 50.0, 46.0, screen)
+  aimed_at(wagon + forward * 16.0, forward, 44.0, 38.0, screen)
 }
 
 pub fn Camera.project(self, point: Point) -> Spot {

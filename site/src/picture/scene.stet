@@ -1,15 +1,21 @@
 // Paints one frame of the parade.
 import browser
+import ../rules/parade { Parade }
+import ../rules/town { Town }
 import ../rules/vector { Vector }
 import ./brush { Brush }
 import ./camera { Point }
+import ./crowd
+import ./figures { Sheet }
 import ./scenery { Scenery }
 
 const grass = "#98a05a"
 const shade = "rgb(62 38 84 / 0.26)"
 
-pub fn paint(brush: Brush, scenery: Scenery) {
+pub fn paint(brush: Brush, sheet: Sheet, scenery: Scenery, town: Town, parade: Parade) {
   (pen, camera) = (brush.pen, brush.camera)
+  pen.line_cap = :round
+  pen.line_join = :round
   pen.fill_style = grass
   pen.fill_rect(0, 0, camera.screen.width, camera.screen.height)
   for patch in scenery.ground {
@@ -17,9 +23,10 @@ pub fn paint(brush: Brush, scenery: Scenery) {
   }
 
   paint_shadows(brush, scenery.shadows)
-  var standing = scenery.standing.filter(model => camera.sees(model.center, model.radius))
-  standing.sort_by(model => -model.center.distance_to(camera.foot))
-  for model in standing { brush.paint(model) }
+  for line in parade.ropes { crowd.paint_rope(brush, line) }
+
+  paint_upright(brush, sheet, scenery, town, parade)
+  paint_haze(brush)
 }
 
 // They're filled as one path, so that the places where they overlap are no darker.
@@ -31,4 +38,46 @@ fn paint_shadows(brush: Brush, shadows: [List<Vector>]) {
 
   brush.pen.fill_style = shade
   brush.pen.fill()
+}
+
+// Each case has a position in a list.
+type Upright = model(Int) | person(Int)
+
+// Whatever stands up is painted from the furthest to the nearest.
+fn paint_upright(brush: Brush, sheet: Sheet, scenery: Scenery, town: Town, parade: Parade) {
+  camera = brush.camera
+  people = crowd.haulers(parade) + crowd.onlookers(parade, town, camera)
+  var queue = List<(F64, Upright)>()
+  for index, model in scenery.standing {
+    if camera.sees(model.center, model.radius) {
+      queue.push((model.center.distance_to(camera.foot), :model(index)))
+    }
+  }
+
+  for index, person in people {
+    if camera.sees(person.place, 2.0) {
+      queue.push((person.place.distance_to(camera.foot), :person(index)))
+    }
+  }
+
+  queue.sort_with((first, second) => first.0 > second.0)
+  for (_, upright) in queue {
+    match upright {
+      :model(index) => brush.paint(scenery.standing[index])
+      :person(index) => {
+        person = people[index]
+        sheet.stamp(brush.pen, person.figure, camera.project(Point { ground: person.place }))
+      }
+    }
+  }
+}
+
+// The distance fades into the evening light.
+fn paint_haze(brush: Brush) {
+  screen = brush.camera.screen
+  haze = brush.pen.create_linear_gradient(0, 0, 0, screen.height * 0.25)
+  haze.add_color_stop(0, "rgb(255 222 170 / 0.55)")
+  haze.add_color_stop(1, "rgb(255 222 170 / 0)")
+  brush.pen.fill_style = haze
+  brush.pen.fill_rect(0, 0, screen.width, screen.height * 0.25)
 }

@@ -36,7 +36,9 @@ fn place(town: Town, station: F64, side: Side, edit rng: Rng) -> Onlooker {
   room = town.room_at(station)
   to_wall = if side == :left { room.left } else { room.right }
   offset = (to_wall - 0.45 - rng.float() * 0.7) * F64(side.sign)
-  is_elder = rng.chance(0.15)
+
+  // Elders know better than to stand where the street narrows.
+  is_elder = rng.chance(0.15) and to_wall > 7.0
   strays = not is_elder and rng.chance(0.3)
   Onlooker {
     station,

@@ -45,6 +45,6 @@ test "winded haulers are weak and pass a call at half speed, until they've reste
 
 test "the first hauler stands at the end of the bare rope, and the next is opposite" {
   rope = rope_slack_at(none)
-  expect rope.grip(0).distance_to(Vector { x: 10.0, y: -0.4 }) < 0.001
-  expect rope.grip(1).distance_to(Vector { x: 10.23, y: 0.4 }) < 0.001
+  expect rope.grip(0).distance_to(Vector { x: 10.0, y: -0.25 }) < 0.001
+  expect rope.grip(1).distance_to(Vector { x: 10.23, y: 0.3 }) < 0.001
 }

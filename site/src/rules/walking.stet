@@ -4,7 +4,7 @@ import ./town { Town }
 import ./wagon { Wagon, tick_seconds }
 
 // Where the four ropes lie, in meters to the right of the middle.
-pub const lanes = [-2.4, -0.8, 0.8, 2.4]
+pub const lanes = [-3.0, -1.0, 1.0, 3.0]
 
 // These are in meters a second.
 const running_pace = 7.5
@@ -37,7 +37,7 @@ pub fn lay_rope(lane: F64, wagon: Wagon, station: F64, town: Town) -> Rope {
 }
 
 fn hitch(lane: F64, cart: Wagon, near: F64, town: Town) -> Knot {
-  point = cart.point_at(wagon.length / 2.0, lane * 0.7)
+  point = cart.point_at(wagon.length / 2.0, lane * 0.55)
   (station, offset) = town.street.locate(point, near)
   Knot { point, station, offset }
 }
