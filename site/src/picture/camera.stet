@@ -37,7 +37,7 @@ fn aimed_at(target: Vector, forward: Vector, distance: F64, height: F64, screen:
 pub fn best_direction(parade: Parade) -> Vector {
   cart = parade.wagon()
   along_ropes = (parade.ropes[1].knots[16].point - cart.center).unit()
-  cart.forward.mix(along_ropes, 0.7).unit()
+  cart.forward.mix(along_ropes, 0.6).unit()
 }
 
 // The player's view, from above and behind the wagon.

@@ -4,7 +4,7 @@ import ../rules/calls { Call, Effort, Side }
 pub table effort_color(effort: Effort) -> Literal {
   :ease   => "#4f9be0"
   :steady => "#fff1d0"
-  :pull   => "#e8432a"
+  :pull   => "#f4553a"
 }
 
 pub table side_color(side: Side) -> Literal? {

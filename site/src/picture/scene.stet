@@ -1,13 +1,16 @@
 // Paints one frame of the parade.
 import browser
 import ../rules/parade { Parade }
+import ../rules/quad { Quad }
 import ../rules/town { Town }
 import ../rules/vector { Vector }
 import ./brush { Brush }
 import ./camera { Point }
 import ./crowd
 import ./figures { Sheet }
-import ./scenery { Scenery }
+import ./flourishes
+import ./scenery { Scenery, shadow_of }
+import ./tower
 
 const grass = "#98a05a"
 const shade = "rgb(62 38 84 / 0.26)"
@@ -22,16 +25,26 @@ pub fn paint(brush: Brush, sheet: Sheet, scenery: Scenery, town: Town, parade: P
     if camera.sees(patch.center, patch.radius) { brush.paint(patch) }
   }
 
-  paint_shadows(brush, scenery.shadows)
+  flourishes.paint_tracks(brush, parade)
+  paint_shadows(brush, scenery.shadows, parade)
   for line in parade.ropes { crowd.paint_rope(brush, line) }
 
   paint_upright(brush, sheet, scenery, town, parade)
+  flourishes.paint_splinters(brush, parade)
   paint_haze(brush)
+  flourishes.paint_call_fronts(brush, parade)
 }
 
 // They're filled as one path, so that the places where they overlap are no darker.
-fn paint_shadows(brush: Brush, shadows: [List<Vector>]) {
+fn paint_shadows(brush: Brush, shadows: [List<Vector>], parade: Parade) {
+  cart = parade.wagon()
+  spire = Quad.rectangle(cart.center, cart.forward, 2.6, 2.6)
   brush.pen.begin_path()
+  brush.trace(cart.outline().corners.map(ground => Point { ground }))
+  for outline in shadow_of(cart.outline(), 3.4) + shadow_of(spire, 12.0) {
+    brush.trace(outline.map(ground => Point { ground }))
+  }
+
   for outline in shadows {
     if brush.camera.sees(outline[0], 14.0) { brush.trace(outline.map(ground => Point { ground })) }
   }
@@ -40,14 +53,15 @@ fn paint_shadows(brush: Brush, shadows: [List<Vector>]) {
   brush.pen.fill()
 }
 
-// Each case has a position in a list.
-type Upright = model(Int) | person(Int)
+// The numbers are positions in lists.
+type Upright = model(Int) | person(Int) | wagon
 
 // Whatever stands up is painted from the furthest to the nearest.
 fn paint_upright(brush: Brush, sheet: Sheet, scenery: Scenery, town: Town, parade: Parade) {
   camera = brush.camera
   people = crowd.haulers(parade) + crowd.onlookers(parade, town, camera)
   var queue = List<(F64, Upright)>()
+  queue.push((parade.wagon().center.distance_to(camera.foot), :wagon))
   for index, model in scenery.standing {
     if camera.sees(model.center, model.radius) {
       queue.push((model.center.distance_to(camera.foot), :model(index)))
@@ -64,12 +78,19 @@ fn paint_upright(brush: Brush, sheet: Sheet, scenery: Scenery, town: Town, parad
   for (_, upright) in queue {
     match upright {
       :model(index) => brush.paint(scenery.standing[index])
+      :wagon => paint_wagon(brush, parade)
       :person(index) => {
         person = people[index]
         sheet.stamp(brush.pen, person.figure, camera.project(Point { ground: person.place }))
       }
     }
   }
+}
+
+fn paint_wagon(brush: Brush, parade: Parade) {
+  sway = flourishes.sway(parade)
+  brush.paint(tower.build(parade.wagon(), sway, parade.station, parade.marshal.is_halting))
+  flourishes.paint_ribbons(brush, parade)
 }
 
 // The distance fades into the evening light.

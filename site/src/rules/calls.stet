@@ -1,6 +1,10 @@
 // The calls that the player gives, and how they pass from one voice to the next along a rope.
 
-pub type Effort = ease | steady | pull
+pub table Effort | word: Str {
+  ease           | "Ease"
+  steady         | "Steady"
+  pull           | "Pull"
+}
 
 pub table Side | sign: Int {
   left         | -1
@@ -9,6 +13,10 @@ pub table Side | sign: Int {
 }
 
 pub data Call { effort: Effort, side: Side = :straight }
+
+pub fn Call.words(self) -> Text {
+  if @side == :straight { @effort.word } else { "{@effort.word} {@side.name}" }
+}
 
 // What everyone is doing before the first call is given.
 pub const at_rest = Call { effort: :ease }

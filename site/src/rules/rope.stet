@@ -94,12 +94,16 @@ pub fn Rope.haul_of(self, first: Int, end: Int) -> Haul {
   total
 }
 
-// Where a hauler holds on. They stand on each side of the rope in turn, some closer than others.
-pub fn Rope.grip(self, hauler: Int) -> Vector {
+// The point on the rope that a hauler holds.
+pub fn Rope.point_at(self, hauler: Int) -> Vector {
   gang = hauler / gang_size
-  span = @span(gang)
   from_end = gang_length * F64(gang_size - hauler % gang_size) / F64(gang_size)
+  @knots[gang + 1].point - @span(gang) * (from_end / span_length(gang))
+}
+
+// Where a hauler stands. They take each side of the rope in turn, some closer than others.
+pub fn Rope.grip(self, hauler: Int) -> Vector {
   arms_length = 0.25 + 0.05 * F64(hauler * hauler % 11)
-  beside = span.unit().to_the_right() * if hauler % 2 == 0 { -arms_length } else { arms_length }
-  @knots[gang + 1].point - span * (from_end / span_length(gang)) + beside
+  to_the_right = if hauler % 2 == 0 { -arms_length } else { arms_length }
+  @point_at(hauler) + @span(hauler / gang_size).unit().to_the_right() * to_the_right
 }

@@ -1,0 +1,111 @@
+// The marks that the wagon leaves, and whatever flies through the air. None of these has a state of
+// its own: each is worked out from the parade and its clock.
+import browser
+import ../rules/calls { Call }
+import ../rules/parade { Parade }
+import ../rules/rope { hauler_count }
+import ../rules/vector { Vector }
+import ../rules/wagon { tick_seconds }
+import ./brush { Brush }
+import ./camera { Point }
+import ./colors
+import ./tower
+
+const ribbons: List<Text> = ["#e8432a", "#fff1d0", "#1f9a8e", "#f5bd3a"]
+const ink = "#24141c"
+const splinter_ticks = 25
+
+// A number from 0 to 1 that looks random, and is always the same for the same seed.
+fn scatter(seed: Int) -> F64 { (F64(seed) * 12.9898).sin().abs() * 437.585 % 1.0 }
+
+fn seconds(parade: Parade) -> F64 { F64(parade.ticks) * tick_seconds }
+
+// The top of the tower rocks as it rolls, leans out of a turn, and shudders in a scrape.
+pub fn sway(parade: Parade) -> Vector {
+  cart = parade.wagon()
+  is_scraping = parade.scrapes.all.any(scrape => parade.ticks - scrape.last_tick < 10)
+  shudder = if is_scraping { (seconds(parade) * 31.0).sin() * 0.16 } else { 0.0 }
+  rocking = (parade.station * 0.9).sin() * cart.speed * 0.06
+  cart.forward.to_the_right() * (rocking + shudder - cart.spin * cart.speed * 1.1)
+}
+
+pub fn paint_tracks(brush: Brush, parade: Parade) {
+  recent =
+    parade.trail[max(parade.trail.size - 40, 0)..].filter(place => brush.camera.sees(place, 8.0))
+  path = recent + [parade.wagon().center]
+  for sign in [-1.0, 1.0] {
+    var rut = List<Point>()
+    for index in 1..path.size {
+      along = (path[index] - path[index - 1]).unit()
+      if along != Vector {} {
+        rut.push(Point { ground: path[index] + along.to_the_right() * (2.2 * sign) })
+      }
+    }
+
+    brush.line(rut, 0.45, "rgb(90 60 50 / 0.16)")
+  }
+}
+
+pub fn paint_ribbons(brush: Brush, parade: Parade) {
+  cart = parade.wagon()
+  top = cart.center + sway(parade) * 0.8
+  for index, color in ribbons {
+    spread = (F64(index) - 1.5) * 0.3
+    points = List.filled_by(9, step => {
+      along = F64(step)
+      flutter = (along * 0.9 - seconds(parade) * 5.0 + F64(index) * 1.7).sin() * 0.045 * along
+      drift = cart.forward.to_the_right() * (spread * (1.0 + along * 0.75) + flutter)
+      Point {
+        ground: top + drift - cart.forward * (along * cart.speed * 0.06),
+        z: tower.height - 2.7 - along * 0.3,
+      }
+    })
+
+    brush.line(points, 0.16, color)
+  }
+}
+
+pub fn paint_splinters(brush: Brush, parade: Parade) {
+  for scrape in parade.scrapes.all {
+    since = parade.ticks - scrape.last_tick
+    if since >= splinter_ticks { continue }
+    for chip in 0..26 {
+      age = (parade.ticks - scrape.first_tick + chip * 7) % splinter_ticks
+      if age < since { continue }
+      time = F64(age) / F64(splinter_ticks)
+      place = scrape.end
+        + Vector.at_angle(scatter(chip) * 6.3) * (time * (1.0 + 2.0 * scatter(chip + 50)))
+      point = Point { ground: place, z: 2.0 + time * 9.0 * scatter(chip + 90) - time * time * 4.0 }
+      if chip % 3 == 0 {
+        brush.dot(point, 0.4 + time, "rgb(255 244 220 / {0.6 * (1.0 - time)})")
+      } else {
+        brush.dot(point, 0.15, if chip % 2 == 0 { "#ffd76a" } else { "#5d3a22" })
+      }
+    }
+  }
+}
+
+// A word rides beside the ropes at the front of each call that's still on its way.
+pub fn paint_call_fronts(brush: Brush, parade: Parade) {
+  line = parade.ropes[parade.ropes.size - 1]
+  for number in line.relay.heard[hauler_count - 1] + 1..=line.relay.heard[0] {
+    spot =
+      brush.camera.project(Point { ground: line.point_at(line.relay.reach(number) - 1), z: 1.0 })
+    paint_word(brush.pen, line.relay.calls[number], spot.x + spot.scale * 1.6, spot.y)
+  }
+}
+
+fn paint_word(pen: CanvasRenderingContext2D, call: Call, x: F64, y: F64) {
+  word = call.words() + "!"
+  pen.font = "700 15px Georgia, serif"
+  pen.text_baseline = :middle
+  pen.fill_style = colors.call_color(call)
+  pen.stroke_style = ink
+  pen.line_width = 2
+  pen.begin_path()
+  pen.round_rect(x, y - 12.0, pen.measure_text(word).width + 16.0, 24.0, 12.0)
+  pen.fill()
+  pen.stroke()
+  pen.fill_style = ink
+  pen.fill_text(word, x + 8.0, y + 1.0)
+}
