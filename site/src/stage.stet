@@ -8,7 +8,7 @@ import ./picture/scene
 import ./picture/scenery { Scenery }
 
 // More pixels than this cost frames, and add little.
-const sharpest = 2.0
+const most_pixels = 3_500_000.0
 
 pub view Stage() {
   <canvas role="img" aria-label="The parade" on.mount={await keep_painted(element)}></canvas>
@@ -29,7 +29,7 @@ fn keep_painted(canvas: HTMLCanvasElement) {
 
 fn fit_to_window(canvas: HTMLCanvasElement, pen: CanvasRenderingContext2D) -> Screen {
   (width, height) = Window.size()
-  ratio = min(window.device_pixel_ratio, sharpest)
+  ratio = min(window.device_pixel_ratio, (most_pixels / F64(max(width * height, 1))).sqrt())
   across = (F64(width) * ratio).to_int_clamped(1, 8_192)
   down = (F64(height) * ratio).to_int_clamped(1, 8_192)
 

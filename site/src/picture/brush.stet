@@ -9,16 +9,29 @@ const detail_scale = 0.009
 
 pub data Brush { pen: CanvasRenderingContext2D, camera: Camera }
 
+// A run of parts in the same paint is filled as one path, which is much quicker.
 pub fn Brush.paint(self, model: Model) {
-  is_near =
-    @camera.project(Point { ground: model.center }).scale > @camera.focal_length * detail_scale
+  scale = @camera.project(Point { ground: model.center }).scale
+  is_near = scale > @camera.focal_length * detail_scale
+  var wet: Str = ""
+  @pen.begin_path()
   for part in model.parts {
     if part.is_detail and not is_near { continue }
+    if part.shape is :face(corners) and not @is_facing(corners) { continue }
+    if part.paint != wet {
+      @pen.fill()
+      @pen.begin_path()
+      @pen.fill_style = part.paint
+      wet = part.paint
+    }
+
     match part.shape {
-      :face(corners) => if @is_facing(corners) { @fill(corners, part.paint) }
-      :ball(center, radius) => @dot(center, radius, part.paint)
+      :face(corners) => @trace(corners)
+      :ball(center, radius) => @trace_circle(center, radius)
     }
   }
+
+  @pen.fill()
 }
 
 fn Brush.is_facing(self, corners: [Point]) -> Bool {
@@ -35,18 +48,16 @@ pub fn Brush.trace(self, points: [Point]) {
   }
 }
 
-pub fn Brush.fill(self, corners: [Point], paint: Str) {
-  @pen.fill_style = paint
-  @pen.begin_path()
-  @trace(corners)
-  @pen.fill()
+fn Brush.trace_circle(self, center: Point, radius: F64) {
+  spot = @camera.project(center)
+  @pen.move_to(spot.x + radius * spot.scale, spot.y)
+  @pen.arc(spot.x, spot.y, radius * spot.scale, 0, tau)
 }
 
 pub fn Brush.dot(self, center: Point, radius: F64, paint: Str) {
-  spot = @camera.project(center)
   @pen.fill_style = paint
   @pen.begin_path()
-  @pen.arc(spot.x, spot.y, radius * spot.scale, 0, tau)
+  @trace_circle(center, radius)
   @pen.fill()
 }
 

@@ -43,19 +43,21 @@ fn add_gable(edit model: Model, edge: (Vector, Vector), height: F64, color: Colo
 
 // A wall is divided into bays by posts, and each bay has a window on each floor.
 fn add_frontage(edit model: Model, edge: (Vector, Vector), height: F64, has_door: Bool) {
-  length = edge.0.distance_to(edge.1)
-  bays = (length / 2.4).to_int_clamped(1, 12)
+  count = (edge.0.distance_to(edge.1) / 2.4).to_int_clamped(1, 12)
+  bays =
+    List.filled_by(count, bay => portion(edge, F64(bay) / F64(count), F64(bay + 1) / F64(count)))
+  for bay in bays {
+    model.add_wall(portion(bay, 0.35, 0.73), height * 0.62, height * 0.84, glass)
+    model.add_wall(portion(bay, 0.35, 0.73), height * 0.18, height * 0.4, glass, is_detail: true)
+  }
+
+  for bay in bays {
+    model.add_wall(portion(bay, 0.0, 0.08), 0.0, height, timber, is_detail: true)
+  }
+
   model.add_wall(edge, height * 0.5, height * 0.5 + 0.22, timber, is_detail: true)
-  for bay in 0..bays {
-    span = portion(edge, F64(bay) / F64(bays), F64(bay + 1) / F64(bays))
-    opening = portion(span, 0.35, 0.73)
-    model.add_wall(portion(span, 0.0, 0.08), 0.0, height, timber, is_detail: true)
-    model.add_wall(opening, height * 0.62, height * 0.84, glass)
-    if has_door and bay == bays / 2 {
-      model.add_wall(portion(span, 0.28, 0.8), 0.0, height * 0.42, timber)
-    } else {
-      model.add_wall(opening, height * 0.18, height * 0.4, glass, is_detail: true)
-    }
+  if has_door {
+    model.add_wall(portion(bays[count / 2], 0.28, 0.8), 0.0, height * 0.42, timber)
   }
 }
 
