@@ -1,6 +1,25 @@
 @import "stet/look";
 
-/* The build works out the page's colors from this one. `stet doc PAGE-PARTS.look` has the other settings, and the classes. */
-@palette { color: #2a5bd7 }
+@palette { color: #f5bd3a; gray: warm }
 
+:root {
+  --ink: #24141c;
+  --panel: rgb(40 22 31 / 0.93);
+  --edge: rgb(255 230 190 / 0.22);
+  --cream: #fff3d6;
+  --faded: #d9c3ae;
+  --gold: #f5bd3a;
+  --margin: clamp(0.5rem, 1.5vw, 1rem);
+  --radius: 0.7rem;
+  --font-size: 16px;
+  --font-heading: "Iowan Old Style", "Palatino Linotype", Palatino, Georgia, serif;
+}
+
+body { overflow: hidden; background: var(--ink) }
+main { color: var(--cream); outline: none }
 canvas { position: fixed; inset: 0; width: 100%; height: 100% }
+
+dialog { color: var(--cream); background: #2d1a24; border: 1px solid var(--edge) }
+dialog h2 { font: 700 1.6rem var(--font-heading); color: var(--gold) }
+dialog.pause { width: 21rem; text-align: center }
+dialog.pause .stack { --gap: 0.6rem; margin-top: 1rem }

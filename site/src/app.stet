@@ -1,5 +1,37 @@
+// A game in which the player guides a festival wagon by calling to the thousand who haul it.
+import widgets/dialog
+import ./game
+import ./pad { Pad }
+import ./rules/controls
 import ./stage { Stage }
+import ./title { Title }
 
 view Page() {
-  <main><Stage/></main>
+  <main class="dark" on.keydown={hear_key(event)} on.keyup={game.release(:key(event.code))}>
+    <Stage/>
+    if game.phase == :title { <Title/> } else { <Pad/> }
+    if game.phase == :paused { <PauseMenu/> }
+  </main>
+}
+
+fn hear_key(event: KeyEvent) {
+  if game.phase != :playing or event.ctrl or event.meta or event.alt { return }
+  if controls.control_for_key(event.code) is some(control) {
+    event.prevent_default()
+    game.press(:key(event.code), control)
+  } else if event.key == "Escape" and not event.repeat {
+    event.prevent_default()
+    game.pause()
+  }
+}
+
+view PauseMenu() {
+  <dialog.Dialog class="pause" aria-label="Paused" on.close={game.resume()}>
+    <h2>"The parade is waiting"</h2>
+    <div class="stack">
+      <button class="primary" autofocus on.click={game.resume()}>"Carry on"</button>
+      <button on.click={game.start(game.town.route)}>"Start again"</button>
+      <button on.click={game.show_title()}>"Choose a route"</button>
+    </div>
+  </dialog.Dialog>
 }

@@ -1,19 +1,85 @@
-import test_tabs { open_tab, role, wait }
+import test_tabs { BrowserTab, TestColor, open_blank_tab, role, wait }
+import ./helpers { hold, open_game, pressed, start_route }
 
 with test_tabs
 
-test "the street is painted up the middle of the picture" {
-  tab = open_tab("/")
-  tab.resize(1280, 720)
-  wait(100ms)
-  paving = tab.color_at(role(:img, "The parade"), 640.0, 700.0)
-  expect paving.r > paving.g > paving.b > 100
+// The colors down a strip of the picture, between two heights.
+fn colors_between(tab: BrowserTab, top: Int, bottom: Int) -> List<TestColor> {
+  List.filled_by(bottom - top, row => {
+    tab.color_at(role(:img, "The wagon and its haulers"), 409.0, F64(top + row))
+  })
 }
 
-test "the wagon stands in the middle of the picture, under its red roofs" {
-  tab = open_tab("/")
-  tab.resize(1280, 800)
-  wait(100ms)
-  roof = tab.color_at(role(:img, "The parade"), 610.0, 545.0)
-  expect roof.r > 150 and roof.g < 70 and roof.b < 70
+fn has_red(colors: [TestColor]) -> Bool { colors.any(color => color.r > 200 and color.g < 115) }
+fn has_blue(colors: [TestColor]) -> Bool { colors.any(color => color.b > color.r + 40) }
+
+test "the near haulers turn red for Pull while the far ones are still in Ease's blue" {
+  tab = start_route("Miller's Lane")
+  wait(1s)
+  expect has_blue(colors_between(tab, 170, 190)) and not has_red(colors_between(tab, 170, 190))
+  hold(tab, "up", 2s)
+  expect has_red(colors_between(tab, 170, 190)) and not has_blue(colors_between(tab, 170, 190))
+  expect has_blue(colors_between(tab, 70, 90)) and not has_red(colors_between(tab, 70, 90))
+}
+
+test "the arrows and the letters each hold their own call" {
+  tab = start_route("Miller's Lane")
+  labels = ["Pull", "Left", "Ease", "Right"]
+  for index, key in ["up", "left", "down", "right", "w", "a", "s", "d"] {
+    tab.key_down(key)
+    expect pressed(tab) == [labels[index % 4]]
+    tab.key_up(key)
+    expect pressed(tab) == []
+  }
+}
+
+test "a button that's held with the mouse is let go even off its edge" {
+  tab = start_route("Miller's Lane")
+  tab.point_at(role(:button, "Pull"), 20.0, 20.0)
+  tab.pointer_down()
+  tab.point_at(role(:img, "The wagon and its haulers"), 300.0, 200.0)
+  expect pressed(tab) == ["Pull"]
+  tab.pointer_up()
+  expect pressed(tab) == []
+}
+
+test "two thumbs hold two calls, and a touch that's interrupted lets go" {
+  tab = open_blank_tab()
+  tab.add_touch_screen()
+  tab.resize(390, 760)
+  tab.set_frame_rate(5)
+  tab.visit("/")
+  tab.tap("Miller's Lane")
+  tab.finger_down(role(:button, "Left"), 20.0, 20.0)
+  tab.finger_down(role(:button, "Pull"), 20.0, 20.0, finger: 2)
+  expect pressed(tab) == ["Pull", "Left"]
+  tab.finger_up(finger: 2)
+  expect pressed(tab) == ["Left"]
+  tab.cancel_touch()
+  expect pressed(tab) == []
+}
+
+test "Escape pauses and carries on, and a key that was let go meanwhile doesn't stick" {
+  tab = start_route("Miller's Lane")
+  tab.key_down("up")
+  tab.press("escape")
+  expect tab.is_visible("The parade is waiting")
+  tab.key_up("up")
+  tab.press("escape")
+  expect not tab.is_visible("The parade is waiting") and pressed(tab) == []
+  tab.key_down("left")
+  expect pressed(tab) == ["Left"]
+}
+
+test "leaving the tab pauses a parade, but not the title" {
+  tab = open_game()
+  tab.hide()
+  tab.show()
+  expect not tab.is_visible("The parade is waiting")
+  tab.click("Chapel Hill")
+  tab.hide()
+  tab.show()
+  expect tab.is_visible("The parade is waiting")
+  tab.click("Choose a route")
+  expect tab.is_focused("Chapel Hill")
 }

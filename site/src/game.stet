@@ -1,28 +1,85 @@
 // The state of the page, and everything that changes it.
+import ./rules/controls { Control, Held, Holder }
 import ./rules/old_caller
 import ./rules/parade { Parade }
+import ./rules/routes { Route }
 import ./rules/town { Town }
 import ./rules/wagon { ticks_per_second }
 
-// A hidden or stalled tab gets no frames, so a long gap counts as this many milliseconds.
+// A stalled tab gets no frames, so a long gap counts as this many milliseconds.
 const longest_frame = 250.0
 
+pub type Phase = title | playing | paused
+
+pub var phase = Phase.title
 pub var town = Town(:mill)
 pub var current = Parade(@town)
+pub var held = Held()
+
+pub fn start(route: Route) {
+  set_out(route)
+  @phase = :playing
+}
+
+pub fn show_title() {
+  set_out(@town.route)
+  @phase = :title
+}
+
+fn set_out(route: Route) {
+  if route != @town.route { @town = Town(route) }
+  @current = Parade(@town)
+  @held = Held()
+}
+
+// A key that's let go during a pause is never heard of, so a pause lets go of them all.
+pub fn pause() {
+  @held = Held()
+  if @phase == :playing { @phase = :paused }
+}
+
+pub fn resume() {
+  if @phase == :paused { @phase = :playing }
+}
+
+pub fn press(holder: Holder, control: Control) {
+  if @phase == :playing { @held.press(holder, control) }
+}
+
+pub fn release(holder: Holder) { @held.release(holder) }
+
+task pause_when_away {
+  loop {
+    await Window.wait_for(["blur"])
+    pause()
+  }
+}
 
 task keep_time {
+  run while @phase is :title | :playing
+
   var last_frame = await Window.next_frame(), ticks_owed = 0.0
   loop {
     now = await Window.next_frame()
     ticks_owed += min(now - last_frame, longest_frame) * F64(ticks_per_second) / 1000.0
     last_frame = now
+
+    // Rounding to the nearest tick keeps to one in each frame, on a screen of about the same rate.
     while ticks_owed > 0.5 {
-      tick()
+      if @phase == :title { tick_behind_title() } else if @phase == :playing { tick() }
       ticks_owed -= 1.0
     }
   }
 }
 
-fn tick() {
+fn tick_behind_title() {
+  if Window.matches_media("(prefers-reduced-motion: reduce)") { return }
   @current.advance(old_caller.next_call(@current, @town), @town)
+  if @current.is_home(@town) { set_out(@town.route) }
+}
+
+// The parade waits for the player's first call.
+fn tick() {
+  if @current.ticks == 0 and @held.is_empty() { return }
+  @current.advance(@held.call(), @town)
 }

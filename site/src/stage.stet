@@ -6,36 +6,62 @@ import ./picture/camera { Camera, Screen }
 import ./picture/figures { Sheet }
 import ./picture/scene
 import ./picture/scenery { Scenery }
+import ./rules/routes { Route }
 
 // More pixels than this cost frames, and add little.
 const most_pixels = 3_500_000.0
 
+// Everything that the picture depends on. While this stays the same, it needn't be painted again.
+data Shot { route: Route, ticks: Int, is_title: Bool, screen: Screen, pixel_ratio: F64 }
+
 pub view Stage() {
-  <canvas role="img" aria-label="The parade" on.mount={await keep_painted(element)}></canvas>
+  <canvas
+    role="img"
+    aria-label="The wagon and its haulers"
+    on.mount={await keep_painted(element)}
+  ></canvas>
 }
 
 fn keep_painted(canvas: HTMLCanvasElement) {
   pen = canvas.get_context("2d") else return
   sheet = Sheet()
-  scenery = Scenery(game.town)
+  var scenery = Scenery(game.town), painted: Shot? = none
   loop {
     _ = await Window.next_frame()
-    screen = fit_to_window(canvas, pen)
-    view_point =
-      Camera.behind(game.current.wagon().center, camera.best_direction(game.current), screen)
-    scene.paint(Brush { pen, camera: view_point }, sheet, scenery, game.town, game.current)
+    shot = current_shot()
+    if painted == shot { continue }
+    if scenery.route != shot.route { scenery = Scenery(game.town) }
+    fit(canvas, pen, shot)
+    scene.paint(Brush { pen, camera: camera_for(shot) }, sheet, scenery, game.town, game.current)
+    painted = shot
   }
 }
 
-fn fit_to_window(canvas: HTMLCanvasElement, pen: CanvasRenderingContext2D) -> Screen {
+fn current_shot() -> Shot {
   (width, height) = Window.size()
-  ratio = min(window.device_pixel_ratio, (most_pixels / F64(max(width * height, 1))).sqrt())
-  across = (F64(width) * ratio).to_int_clamped(1, 8_192)
-  down = (F64(height) * ratio).to_int_clamped(1, 8_192)
+  sharpest = (most_pixels / F64(max(width * height, 1))).sqrt()
+  Shot {
+    route: game.town.route,
+    ticks: game.current.ticks,
+    is_title: game.phase == :title,
+    screen: Screen { width: F64(width), height: F64(height) },
+    pixel_ratio: min(window.device_pixel_ratio, sharpest),
+  }
+}
 
-  // Setting either of these wipes the canvas.
-  if canvas.width != across { canvas.width = across }
-  if canvas.height != down { canvas.height = down }
-  pen.set_transform(ratio, 0, 0, ratio, 0, 0)
-  Screen { width: F64(width), height: F64(height) }
+fn camera_for(shot: Shot) -> Camera {
+  (center, forward) = (game.current.wagon().center, camera.best_direction(game.current))
+  if shot.is_title {
+    Camera.facing(center, forward, shot.screen)
+  } else {
+    Camera.behind(center, forward, shot.screen)
+  }
+}
+
+fn fit(canvas: HTMLCanvasElement, pen: CanvasRenderingContext2D, shot: Shot) {
+  width = (shot.screen.width * shot.pixel_ratio).to_int_clamped(1, 8_192)
+  height = (shot.screen.height * shot.pixel_ratio).to_int_clamped(1, 8_192)
+  if canvas.width != width { canvas.width = width }
+  if canvas.height != height { canvas.height = height }
+  pen.set_transform(shot.pixel_ratio, 0, 0, shot.pixel_ratio, 0, 0)
 }

@@ -2,6 +2,8 @@
 import ../rules/parade { Parade }
 import ../rules/vector { Vector }
 
+const menu_width = 464.0
+
 // A place on the ground, and a height above it.
 pub data Point { ground: Vector, z: F64 = 0.0 }
 
@@ -43,6 +45,24 @@ pub fn best_direction(parade: Parade) -> Vector {
 // The player's view, from above and behind the wagon.
 pub fn Camera.behind(wagon: Vector, forward: Vector, screen: Screen) -> Camera {
   aimed_at(wagon + forward * 16.0, forward, 44.0, 38.0, screen)
+}
+
+// The view behind the title, from over the haulers' heads, which leaves room for the menu.
+pub fn Camera.facing(wagon: Vector, forward: Vector, screen: Screen) -> Camera {
+  backward = (forward.to_the_right() * 0.16 - forward).unit()
+  camera = aimed_at(wagon + forward * 5.0, backward, 40.0, 23.0, screen)
+  if screen.width > screen.height {
+    Camera {
+      ..camera,
+      middle: Vector { x: (screen.width + menu_width) / 2.0, y: screen.height * 0.56 },
+    }
+  } else {
+    Camera {
+      ..camera,
+      middle: Vector { x: screen.width / 2.0, y: screen.height * 0.3 },
+      focal_length: screen.height * 0.62,
+    }
+  }
 }
 
 pub fn Camera.project(self, point: Point) -> Spot {

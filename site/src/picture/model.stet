@@ -19,9 +19,9 @@ pub data Model { center: Vector, radius: F64, parts: List<Part> = [] }
 
 // Full light is warm, and shade is cool.
 pub fn lit(color: Color, light: F64) -> Text {
-  red = F64((color >> 16) & 0xff) * (0.6 + 0.46 * light)
-  green = F64((color >> 8) & 0xff) * (0.58 + 0.43 * light)
-  blue = F64(color & 0xff) * (0.68 + 0.24 * light) + 14.0 * (1.0 - light)
+  red = F64((color >> 16) & 0xff) * (0.7 + 0.36 * light)
+  green = F64((color >> 8) & 0xff) * (0.65 + 0.36 * light)
+  blue = F64(color & 0xff) * (0.7 + 0.22 * light) + 14.0 * (1.0 - light)
   "rgb({red.to_int_clamped(0, 255)} {green.to_int_clamped(0, 255)} {blue.to_int_clamped(0, 255)})"
 }
 

@@ -89,7 +89,8 @@ fn paint_upright(brush: Brush, sheet: Sheet, scenery: Scenery, town: Town, parad
 
 fn paint_wagon(brush: Brush, parade: Parade) {
   sway = flourishes.sway(parade)
-  brush.paint(tower.build(parade.wagon(), sway, parade.station, parade.marshal.is_halting))
+  is_halting = parade.marshal.is_halting
+  brush.paint(tower.build(parade.wagon(), sway, parade.station, is_halting, brush.camera.foot))
   flourishes.paint_ribbons(brush, parade)
 }
 

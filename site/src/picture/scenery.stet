@@ -1,7 +1,7 @@
 // Everything in a town that never moves. It's built once for each route.
 import random { Rng }
 import ../rules/quad { Quad }
-import ../rules/routes { Leg }
+import ../rules/routes { Leg, Route }
 import ../rules/street { Stretch, stretches }
 import ../rules/town { Town }
 import ../rules/vector { Vector }
@@ -19,15 +19,17 @@ const outskirts = 115.0
 
 // Each shadow is an outline on the ground.
 pub data Scenery {
+  route: Route,
   ground: List<Model> = [],
   shadows: List<List<Vector>> = [],
   standing: List<Model> = [],
 }
 
 pub fn Scenery.new(town: Town) -> Scenery {
-  var scenery = Scenery {}, rng = random.new(Int(town.route))
+  var scenery = Scenery { route: town.route }, rng = random.new(Int(town.route))
   for index, stretch in stretches(town.legs) { scenery.pave(stretch, town.legs[index], edit rng) }
 
+  scenery.add_wagon_house(town, edit rng)
   scenery.add_finish(town)
   for block in town.blocks {
     if block.prop is some(kind) {
@@ -75,6 +77,14 @@ fn add_chevron(edit slab: Model, forward: Vector, half_width: F64) {
     rib = Quad.rectangle(tip.mix(end, 0.5), (end - tip).unit(), tip.distance_to(end), 0.9)
     slab.add_flat(rib.corners, 0.0, 0xa08a6e)
   }
+}
+
+// The wagon's own hall closes off the street behind the start.
+fn Scenery.add_wagon_house(edit self, town: Town, edit rng: Rng) {
+  start = town.street.marks[0]
+  outline =
+    Quad.rectangle(start.point - start.forward * 5.0, start.forward, 10.0, town.legs[0].width)
+  @standing.push(houses.house(outline, 8.0, is_on_route: true, edit rng))
 }
 
 fn Scenery.add_finish(edit self, town: Town) {

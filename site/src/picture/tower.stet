@@ -18,7 +18,7 @@ const wheel_radius = 1.4
 const deck_height = 3.4
 
 // `sway` is how far the top leans, and `rolled` is how far the wheels have gone, both in meters.
-pub fn build(cart: Wagon, sway: Vector, rolled: F64, is_halting: Bool) -> Model {
+pub fn build(cart: Wagon, sway: Vector, rolled: F64, is_halting: Bool, viewer: Vector) -> Model {
   var model = Model { center: cart.center, radius: 20.0 }
   for ahead in [2.4, -2.4] {
     for sign in [-1.0, 1.0] {
@@ -27,11 +27,24 @@ pub fn build(cart: Wagon, sway: Vector, rolled: F64, is_halting: Bool) -> Model 
   }
 
   add_body(edit model, cart)
-  add_marshal(edit model, cart, is_halting)
+
+  // The further of the two riders goes behind the tower.
+  is_from_behind = cart.ahead_of(viewer) < 0.0
+  if is_from_behind {
+    add_marshal(edit model, cart, is_halting)
+  } else {
+    add_caller(edit model, cart)
+  }
+
   add_storey(edit model, cart, cart.center + sway * 0.25, 2.9, deck_height, 6.6)
   add_storey(edit model, cart, cart.center + sway * 0.5, 2.0, 7.5, 9.9)
   add_sheaf(edit model, cart.center + sway * 0.8, cart.center + sway)
-  add_caller(edit model, cart)
+  if is_from_behind {
+    add_caller(edit model, cart)
+  } else {
+    add_marshal(edit model, cart, is_halting)
+  }
+
   model
 }
 
@@ -92,17 +105,17 @@ fn add_body(edit model: Model, cart: Wagon) {
 // A room with a window in each wall, under a flared roof that has a lantern at each corner.
 fn add_storey(edit model: Model, cart: Wagon, center: Vector, size: F64, floor: F64, eaves: F64) {
   room = Quad.rectangle(center, cart.forward, size, size)
+  roof = scaled(room.corners, 1.42)
+  for corner in roof {
+    model.add_ball(corner, eaves - 0.55, 0.3, 0xffd76a, light: 1.0)
+  }
+
   model.add_solid(room.corners, floor, eaves, cream)
   for index in 0..4 {
     edge = room.edge(index)
     model.add_wall(portion(edge, 0.0, 0.13), floor, eaves, crimson)
     model.add_wall(portion(edge, 0.87, 1.0), floor, eaves, crimson)
     model.add_wall(portion(edge, 0.3, 0.7), floor + 0.5, eaves - 0.7, teal)
-  }
-
-  roof = scaled(room.corners, 1.42)
-  for corner in roof {
-    model.add_ball(corner, eaves - 0.55, 0.3, 0xffd76a, light: 1.0)
   }
 
   model.add_solid(roof, eaves, eaves + 0.2, gold)

@@ -1,0 +1,26 @@
+import test_tabs { BrowserTab, css, open_blank_tab, wait }
+
+// A small window and a low frame rate keep a test quick, and the parade runs just the same.
+pub fn open_game(width: Int = 800, height: Int = 500) -> BrowserTab {
+  tab = open_blank_tab()
+  tab.resize(width, height)
+  tab.set_frame_rate(5)
+  tab.visit("/")
+  tab
+}
+
+pub fn start_route(title: Str) -> BrowserTab {
+  tab = open_game()
+  tab.click(title)
+  tab
+}
+
+pub fn hold(tab: BrowserTab, key: Str, time: Duration) {
+  tab.key_down(key)
+  wait(time)
+  tab.key_up(key)
+}
+
+pub fn pressed(tab: BrowserTab) -> List<Text> {
+  tab.texts(css("[aria-label=Calls] [aria-pressed=true]"))
+}

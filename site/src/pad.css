@@ -1,0 +1,41 @@
+.pad {
+  position: fixed;
+  right: var(--margin);
+  bottom: var(--margin);
+  display: grid;
+  grid-template: ". pull ." 4rem "left ease right" 4rem / 4.4rem 4.4rem 4.4rem;
+  gap: 0.4rem;
+  touch-action: none;
+  user-select: none;
+  -webkit-user-select: none;
+}
+
+.call-pull { grid-area: pull }
+.call-left { grid-area: left }
+.call-ease { grid-area: ease }
+.call-right { grid-area: right }
+
+button {
+  display: grid;
+  place-content: center;
+  justify-items: center;
+  gap: 0.1rem;
+  border: 2px solid currentColor;
+  border-radius: var(--radius);
+  font-weight: 700;
+  background: var(--panel);
+}
+
+button > :global(*) { pointer-events: none }
+button :global(svg) { width: 1.4rem; height: 1.4rem }
+button span { color: var(--cream) }
+button[aria-pressed="true"] { background: currentColor }
+button[aria-pressed="true"] :global(*) { color: var(--ink) }
+
+/* On a phone, one thumb has the sides and the other has the effort. */
+@media (max-width: 760px) {
+  .pad {
+    left: var(--margin);
+    grid-template: "left right . ease pull" 4.2rem / 1fr 1fr 0.3fr 1fr 1fr;
+  }
+}

@@ -1,0 +1,42 @@
+// Buttons to hold with a finger or the mouse. They light up for the keys too.
+import icons { Icon }
+import ./game
+import ./picture/colors
+import ./rules/calls { Call }
+import ./rules/controls { Control }
+
+pub view Pad() {
+  <div class="pad" role="group" aria-label="Calls" on.contextmenu.prevent={}>
+    for control in Control.all { <HoldButton control={control}/> }
+  </div>
+}
+
+// The empty handler for moves makes the button follow a pointer that slides off it.
+view HoldButton(control: Control) {
+  <button
+    class="plain call-{control.name}"
+    tabindex="-1"
+    aria-pressed={game.held.has(control)}
+    style.color={color_of(control)}
+    on.pointerdown={if event.button == 0 { game.press(:pointer(event.id), control) }}
+    on.pointermove={}
+    on.pointerup={game.release(:pointer(event.id))}
+    on.pointercancel={game.release(:pointer(event.id))}
+  >
+    <Icon name={arrow_of(control)}/>
+    <span>{control.label}</span>
+  </button>
+}
+
+fn color_of(control: Control) -> Literal {
+  colors.call_color(Call { effort: control.effort else :steady, side: control.side else :straight })
+}
+
+fn arrow_of(control: Control) -> icons.Drawing {
+  match control {
+    :pull => icons.arrow_up
+    :left => icons.arrow_left
+    :ease => icons.arrow_down
+    :right => icons.arrow_right
+  }
+}

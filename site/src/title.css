@@ -1,0 +1,68 @@
+.title {
+  position: fixed;
+  inset: 0 auto 0 0;
+  width: min(29rem, 100%);
+  display: flex;
+  flex-direction: column;
+  justify-content: safe center;
+  gap: 1rem;
+  padding: 1.5rem 2.25rem;
+  overflow-y: auto;
+  background: var(--panel);
+  border-right: 3px solid var(--gold);
+}
+
+h1 { margin: 0; font-size: 3.3rem; line-height: 1; color: var(--gold) }
+h1 small { display: block; font-size: 1em; color: var(--cream) }
+p { margin: 0; line-height: 1.5 }
+.aside { font-size: 0.9rem; color: var(--faded) }
+
+dl { display: grid; gap: 0.4rem; margin: 0 }
+dl > div { display: flex; align-items: center }
+dt { display: flex; align-items: center; gap: 0.6rem; flex: 0 0 5.8rem; font-weight: 700; color: var(--cream) }
+dd { margin: 0; color: var(--faded) }
+
+kbd {
+  display: grid;
+  place-items: center;
+  width: 1.7rem;
+  height: 1.7rem;
+  padding: 0;
+  border: 0;
+  border-radius: 0.4rem;
+  font-size: 1rem;
+  color: var(--ink);
+}
+
+nav { display: grid; gap: 0.55rem }
+
+button {
+  display: grid;
+  grid-template-columns: 1fr auto;
+  gap: 0.1rem 0.5rem;
+  padding: 0.65rem 1rem;
+  border: 1px solid var(--edge);
+  border-radius: var(--radius);
+  text-align: start;
+  background: rgb(255 240 210 / 0.07);
+}
+
+button:hover, button:focus-visible { border-color: var(--gold); background: rgb(245 189 58 / 0.16) }
+button strong { font: 700 1.25rem var(--font-heading); color: var(--gold) }
+button small { grid-column: 1 / -1; font-size: 0.9rem; color: var(--faded) }
+
+@media (max-width: 760px) and (orientation: portrait) {
+  .title {
+    inset: auto 0 0;
+    width: auto;
+    max-height: 70%;
+    gap: 0.7rem;
+    padding: 1rem 1.25rem;
+    border-top: 3px solid var(--gold);
+    border-right: 0;
+  }
+
+  h1 { font-size: 1.6rem }
+  h1 small { display: inline }
+  p, dl { font-size: 0.9rem }
+}
