@@ -1,6 +1,7 @@
 // A game in which the player guides a festival wagon by calling to the thousand who haul it.
 import widgets/dialog
 import ./game
+import ./gauges { Gauges }
 import ./pad { Pad }
 import ./rules/controls
 import ./stage { Stage }
@@ -9,7 +10,12 @@ import ./title { Title }
 view Page() {
   <main class="dark" on.keydown={hear_key(event)} on.keyup={game.release(:key(event.code))}>
     <Stage/>
-    if game.phase == :title { <Title/> } else { <Pad/> }
+    if game.phase == :title {
+      <Title/>
+    } else {
+      <Gauges/>
+      <Pad/>
+    }
     if game.phase == :paused { <PauseMenu/> }
   </main>
 }

@@ -75,7 +75,7 @@ task keep_time {
 fn tick_behind_title() {
   if Window.matches_media("(prefers-reduced-motion: reduce)") { return }
   @current.advance(old_caller.next_call(@current, @town), @town)
-  if @current.is_home(@town) { set_out(@town.route) }
+  if @current.is_home() { set_out(@town.route) }
 }
 
 // The parade waits for the player's first call.

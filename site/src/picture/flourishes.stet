@@ -23,7 +23,7 @@ fn seconds(parade: Parade) -> F64 { F64(parade.ticks) * tick_seconds }
 // The top of the tower rocks as it rolls, leans out of a turn, and shudders in a scrape.
 pub fn sway(parade: Parade) -> Vector {
   cart = parade.wagon()
-  is_scraping = parade.scrapes.all.any(scrape => parade.ticks - scrape.last_tick < 10)
+  is_scraping = parade.scrapes.ongoing(parade.ticks) is not none
   shudder = if is_scraping { (seconds(parade) * 31.0).sin() * 0.16 } else { 0.0 }
   rocking = (parade.station * 0.9).sin() * cart.speed * 0.06
   cart.forward.to_the_right() * (rocking + shudder - cart.spin * cart.speed * 1.1)

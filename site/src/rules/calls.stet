@@ -63,6 +63,20 @@ pub fn Relay.reach(self, number: Int) -> Int {
   @heard.partition_point(newest => newest >= number)
 }
 
+// A run of neighbors who are acting on the same call.
+pub data Band { call: Call, haulers: Int }
+
+// The calls that are being acted on, from the wagon outward.
+pub fn Relay.bands(self) -> List<Band> {
+  var found = List<Band>()
+  for number in reverse (@heard.last() else 0)..=(@heard.first() else 0) {
+    haulers = @reach(number) - @reach(number + 1)
+    if haulers > 0 { found.push(Band { call: @calls[number], haulers }) }
+  }
+
+  found
+}
+
 // The newest call known to the voice that a hauler listens to. The first hauler listens to the
 // player.
 spec fn Relay.known_behind(self, hauler: Int) -> Int {

@@ -16,6 +16,8 @@ test "a call moves one voice at a time, and the far end keeps to the last one" {
   relay.give(pull_left)
   relay.pass_on(everyone)
   expect obeyed(relay) == [pull_left, pull, pull, at_rest]
+  expect relay.bands().map(band => (band.call, band.haulers))
+    == [(pull_left, 1), (pull, 2), (at_rest, 1)]
   expect (relay.reach(0), relay.reach(1), relay.reach(2)) == (4, 3, 1)
 }
 

@@ -9,7 +9,7 @@ import ./town { Town }
 const ticks_between_calls = 30
 
 pub fn next_call(parade: Parade, town: Town) -> Call {
-  latest = parade.ropes[0].relay.latest()
+  latest = parade.latest_call()
   if parade.ticks % ticks_between_calls != 0 { return latest }
   Call { effort: choose_effort(parade, town, latest.effort), side: choose_side(parade, town) }
 }
@@ -23,7 +23,7 @@ fn choose_effort(parade: Parade, town: Town, latest: Effort) -> Effort {
 }
 
 // They aim at the middle of the street some way ahead, and allow for the turn that's still to come.
-fn choose_side(parade: Parade, town: Town) -> Side {
+pub fn choose_side(parade: Parade, town: Town) -> Side {
   cart = parade.wagon()
   station = parade.station + 10.0 + 3.0 * cart.speed
   room = town.room_at(station - 4.0)

@@ -4,7 +4,7 @@ import ./wagon { ticks_per_second }
 
 fn drive_home(edit parade: Parade, town: Town) {
   deadline = parade.ticks + 300 * ticks_per_second
-  while not parade.is_home(town) and parade.ticks < deadline {
+  while not parade.is_home() and parade.ticks < deadline {
     parade.advance(next_call(parade, town), town)
   }
 }
@@ -22,11 +22,11 @@ test "the corners can't be taken without calling, but the wagon still grinds hom
   set_time_limit(2m)
   town = Town(:mill)
   var parade = Parade(town)
-  while not parade.is_home(town) and parade.ticks < 200 * ticks_per_second {
+  while not parade.is_home() and parade.ticks < 200 * ticks_per_second {
     parade.advance(Call { effort: :steady }, town)
   }
 
-  expect parade.is_home(town) and parade.scrapes.all.size >= 2
+  expect parade.is_home() and parade.scrapes.all.size >= 2
 }
 
 // These look at the outlines, and don't use the tests that the parade itself goes by.
@@ -51,11 +51,11 @@ test "wild calling harms nobody, and never gets the wagon stuck for good" {
     effort = [Effort.ease, Effort.steady, Effort.pull, Effort.pull][rng.below(4)]
     call = Call { effort, side: Side.all[rng.below(3)] }
     for tick in 0..rng.between(1, 600) {
-      if not parade.is_home(town) { parade.advance(call, town) }
+      if not parade.is_home() { parade.advance(call, town) }
       if tick % 10 == 0 { expect_no_harm(parade, town) }
     }
   }
 
   drive_home(edit parade, town)
-  expect parade.is_home(town)
+  expect parade.is_home()
 }

@@ -1,4 +1,5 @@
 // A whole parade, which moves on a tick at a time.
+import ./arms
 import ./calls { Call }
 import ./cordon { Cordon, Pace }
 import ./marshal { Marshal }
@@ -26,6 +27,7 @@ pub type Parade {
   pub readonly trail: List<Vector> = [],
   pub readonly station: F64 = start_station,
   pub readonly ticks: Int = 0,
+  pub readonly finish_tick: Int? = none,
 }
 
 pub fn Parade.new(town: Town) -> Parade {
@@ -48,7 +50,23 @@ fn head_station(ropes: [Rope]) -> F64 { ropes[0].knots[rope.gang_count].station 
 
 pub fn Parade.wagon(self) -> Wagon { @cordon.wagon }
 
-pub fn Parade.is_home(self, town: Town) -> Bool { @station >= town.street.finish }
+pub fn Parade.is_home(self) -> Bool { @finish_tick is not none }
+
+pub fn Parade.latest_call(self) -> Call { @ropes[0].relay.latest() }
+
+// The strength that's left in the average hauler's arms.
+pub fn Parade.arms_percent(self) -> Int {
+  total = @ropes.sum(line => line.arms.sum(left => Int(left)))
+  whole = @first_onlooker() * arms.fresh
+  (total * 100 + whole / 2) / whole
+}
+
+// The clock stops at the finish line.
+pub fn Parade.seconds(self) -> Int { (@finish_tick else @ticks) / wagon.ticks_per_second }
+
+pub fn clock_time(seconds: Int) -> Text { "{seconds / 60}:{(seconds % 60).zero_pad(2)}" }
+
+expect clock_time(125) == "2:05"
 
 // Where a rope's haulers start among the cordon's people.
 pub fn first_hauler(rope_index: Int) -> Int { rope_index * rope.hauler_count }
@@ -72,6 +90,7 @@ pub fn Parade.advance(edit self, call: Call, town: Town) {
   @station = town.street.locate(@wagon().center, @station).0
   if @ticks % ticks_between_tracks == 0 { @trail.push(@wagon().center) }
   @ticks += 1
+  if @finish_tick is none and @station >= town.street.finish { @finish_tick = @ticks }
 }
 
 fn walk_everyone(edit scene: Cordon, ropes: [Rope], watching: [Onlooker]) {

@@ -57,6 +57,11 @@ pub type Scrapes { pub readonly all: List<Scrape> = [] }
 
 pub fn Scrapes.new() -> Scrapes { Scrapes {} }
 
+// The newest scrape that was still going on in the last half second.
+pub fn Scrapes.ongoing(self, tick: Int) -> Scrape? {
+  @all.last_where(scrape => tick - scrape.last_tick <= ticks_per_second / 2)
+}
+
 // A touch within a second of the last one on the same block is part of the same scrape.
 pub fn Scrapes.record(edit self, touch: Touch, tick: Int) {
   spec goes_on = any scrape in old @all {

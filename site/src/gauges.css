@@ -1,0 +1,78 @@
+.panel {
+  border: 1px solid var(--edge);
+  border-radius: var(--radius);
+  background: var(--panel);
+  font-variant-numeric: tabular-nums;
+}
+
+header {
+  position: fixed;
+  top: var(--margin);
+  left: var(--margin);
+  display: grid;
+  grid-template: "street buttons" "figures figures" / 1fr auto;
+  align-items: center;
+  width: 15rem;
+  padding: 0.4rem 0.5rem 0.6rem 0.9rem;
+}
+
+h1 { margin: 0; font-size: 1.2rem; color: var(--gold) }
+dl { grid-area: figures; display: flex; gap: 1.4rem; margin: 0 }
+dt { font-size: 0.78rem; color: var(--faded) }
+dd { margin: 0; font-size: 1.3rem; font-weight: 700; line-height: 1.1 }
+dd.late { color: #ff9b85 }
+
+.ropes {
+  position: fixed;
+  bottom: var(--margin);
+  left: var(--margin);
+  display: grid;
+  gap: 0.3rem;
+  width: 18rem;
+  padding: 0.7rem 0.9rem 0.9rem;
+}
+
+.ropes p { display: flex; justify-content: space-between; margin: 0; font-size: 0.85rem; color: var(--faded) }
+.ropes b { color: var(--cream) }
+.strip + p { margin-top: 0.35rem }
+.strip { display: flex; height: 0.8rem; overflow: hidden; border-radius: 0.4rem; background: var(--edge) }
+.arms { background: #a5cf6b }
+.arms.tiring { background: var(--gold) }
+.arms.spent { background: #f4553a }
+
+.advice {
+  position: fixed;
+  inset: auto 20rem var(--margin);
+  display: grid;
+  justify-content: center;
+  pointer-events: none;
+}
+
+.advice p { margin: 0; padding: 0.6rem 1.2rem; font: 700 1.2rem var(--font-heading); text-align: center }
+.advice .urgent { border-color: #ff9b85; background: #8f1f1a }
+
+@media (max-width: 1000px) {
+  .ropes { width: 16rem }
+  .advice { inset: auto 15.5rem var(--margin) 17.5rem }
+  .advice p { padding: 0.4rem 0.8rem; font-size: 1rem }
+}
+
+@media (max-width: 760px) {
+  header { width: auto; min-width: 11.5rem; padding: 0.1rem 0.2rem 0.4rem 0.7rem }
+  h1 { font-size: 1rem }
+  dl { gap: 1rem }
+  dd { font-size: 1rem }
+  .advice { inset: auto var(--margin) 8.9rem }
+
+  .ropes {
+    right: var(--margin);
+    bottom: 5.1rem;
+    grid-template: auto auto / 3fr 2fr;
+    grid-auto-flow: column;
+    gap: 0.2rem 0.9rem;
+    width: auto;
+    padding: 0.45rem 0.7rem 0.6rem;
+  }
+
+  .ropes p { margin: 0; font-size: 0.72rem }
+}

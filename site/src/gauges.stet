@@ -1,0 +1,76 @@
+// What's shown over the picture during a parade.
+import icons { Icon }
+import ./game
+import ./picture/colors
+import ./rules/advice
+import ./rules/parade { clock_time }
+import ./rules/rope { hauler_count }
+
+pub view Gauges() {
+  <Progress/>
+  <Ropes/>
+  <AdviceLine/>
+}
+
+view Progress() {
+  live seconds = game.current.seconds()
+  live bell = game.town.route.bell_seconds
+
+  <header class="panel">
+    <h1>{game.town.leg_at(game.current.station).name}</h1>
+    <dl>
+      <div>
+        <dt>"Time"</dt><dd id="time" class.late={@seconds >= @bell}>{clock_time(@seconds)}</dd>
+      </div>
+      <div><dt>"Bell"</dt><dd id="bell">{clock_time(@bell)}</dd></div>
+      <div><dt>"Scrapes"</dt><dd id="scrapes">{game.current.scrapes.all.size}</dd></div>
+    </dl>
+    <button class="ghost icon" aria-label="Pause" title="Pause (Esc)" on.click={game.pause()}>
+      <Icon name={icons.pause}/>
+    </button>
+  </header>
+}
+
+// The strip is a rope seen from the side, with the wagon at its left end.
+view Ropes() {
+  live bands = game.current.ropes[0].relay.bands()
+  live arms = game.current.arms_percent()
+  live kilometers_an_hour = game.current.wagon().speed * 3.6
+
+  <section class="panel ropes" aria-label="The ropes">
+    <p>
+      <span>"Near: "<b id="near">{@bands[0].call.words()}</b></span>
+      <span>"Far: "<b id="far">{@bands[@bands.size - 1].call.words()}</b></span>
+    </p>
+    <div class="strip">
+      for index, band in @bands key index {
+        <span
+          style.width="{F64(band.haulers) * 100.0 / F64(hauler_count)}%"
+          style.background-color={colors.call_color(band.call)}
+        ></span>
+      }
+    </div>
+    <p>
+      <span>"Arms: "<b id="arms">"{@arms}%"</b></span>
+      <span><b id="speed">"{@kilometers_an_hour.to_fixed(0)} km/h"</b></span>
+    </p>
+    <div class="strip">
+      <span
+        class="arms"
+        class.tiring={@arms < 70}
+        class.spent={@arms < advice.spent_percent}
+        style.width="{@arms}%"
+      ></span>
+    </div>
+  </section>
+}
+
+view AdviceLine() {
+  live current = advice.advise(game.current, game.town)
+
+  <div class="advice" role="status">
+    if @current is some(current) {
+      <p class="panel" class.urgent={current.is_urgent()}>{current.words()}</p>
+    }
+  </div>
+}

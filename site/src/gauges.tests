@@ -1,0 +1,53 @@
+import test_tabs { BrowserTab, css, role, wait }
+import ./helpers { hold, start_route }
+
+with test_tabs
+
+fn figures(tab: BrowserTab, ids: Str) -> List<Text> { tab.texts(css(ids)) }
+
+test "the clock waits for the first call, and stops during a pause" {
+  tab = start_route("The Market Round")
+  wait(3s)
+  expect figures(tab, "h1, #time, #bell, #scrapes") == ["High Street", "0:00", "2:05", "0"]
+  expect tab.texts(role(:status)) == ["Hold ↑ Pull to set off."]
+  hold(tab, "up", 2.5s)
+  tab.click("Pause")
+  wait(5s)
+  tab.click("Carry on")
+  wait(1s)
+  expect figures(tab, "#time") == ["0:03"]
+  tab.press("escape")
+  tab.click("Start again")
+  wait(2s)
+  expect figures(tab, "#time, #speed, #arms") == ["0:00", "100%", "0 km/h"]
+}
+
+test "the strip shows how far each call has gone" {
+  tab = start_route("The Market Round")
+  hold(tab, "up", 1s)
+  tab.key_down("right")
+  wait(2s)
+  expect figures(tab, "#near, #far") == ["Steady right", "Ease"]
+
+  // A call passes 60 of a rope's 250 haulers in a second.
+  widths = tab.bounding_boxes(css(".strip:first-of-type span")).map(box => box.width)
+  shares = widths.map(width => (width * 100.0 / widths.sum()).round())
+  expect shares == [48.0, 24.0, 28.0]
+  wait(2.4s)
+  expect figures(tab, "#near, #far") == ["Steady right", "Steady right"]
+}
+
+test "pulling wears their arms out, and easing rests them" {
+  tab = start_route("Chapel Hill")
+  tab.key_down("up")
+  wait(10s)
+
+  // The average hauler has pulled for 475 ticks, at 0.07% each.
+  expect figures(tab, "#arms, #speed") == ["67%", "18 km/h"]
+  wait(10s)
+  expect tab.texts(role(:status)) == ["Their arms are spent. Hold ↓ Ease to rest them."]
+  tab.key_up("up")
+  tab.key_down("down")
+  wait(20s)
+  expect figures(tab, "#arms, #speed") == ["100%", "0 km/h"]
+}

@@ -1,0 +1,96 @@
+// The one thing that's most worth telling the player just now.
+import ./calls { Side }
+import ./old_caller
+import ./parade { Parade }
+import ./town { Town }
+
+// Corners and hills are announced from this many meters off.
+const warning_distance = 50.0
+
+// These are percentages of the strength in rested arms.
+const tiring_percent = 65
+pub const spent_percent = 30
+const rested_percent = 85
+
+// A corner's distance is in meters, rounded up to the next ten.
+pub type Advice =
+  | begin
+  | home
+  | halted
+  | scraping(name: Text, away: Side)
+  | tiring
+  | spent
+  | resting
+  | call_now(Side)
+  | let_go
+  | corner(side: Side, distance: Int)
+  | hill_ahead
+  | climbing
+
+pub fn Advice.words(self) -> Text {
+  match self {
+    :begin => "Hold ↑ Pull to set off."
+    :home => "Harvest home!"
+    :halted => "The marshal has stopped you until the way is clear."
+    :scraping(name, away) => "Scraping {name}! Call {away.name}."
+    :tiring => "They're tiring. Let go of Pull, and save some for the corners."
+    :spent => "Their arms are spent. Hold ↓ Ease to rest them."
+    :resting => "Their arms are coming back…"
+    :call_now(side) => if side == :left { "Hold ← Left now." } else { "Hold → Right now." }
+    :let_go => "Let go. The far haulers will finish the turn."
+    :corner(side, distance) => "Corner to the {side.name} in {distance} m."
+    :hill_ahead => "A hill is coming. Save their arms for it."
+    :climbing => "Uphill! This needs a good pull."
+  }
+}
+
+pub fn Advice.is_urgent(self) -> Bool { self is :halted | :scraping(_, _) | :spent }
+
+pub fn advise(parade: Parade, town: Town) -> Advice? {
+  if parade.ticks == 0 { return :begin }
+  if parade.is_home() { return :home }
+  if parade.marshal.is_halting { return :halted }
+  if parade.arms_percent() < spent_percent and parade.latest_call().effort != :ease {
+    return :spent
+  }
+
+  if parade.scrapes.ongoing(parade.ticks) is some(scrape) {
+    block = town.blocks[scrape.block]
+    return :scraping(block.name, if block.side == :left { :right } else { :left })
+  }
+
+  if parade.latest_call().effort == :ease and parade.arms_percent() < rested_percent {
+    return :resting
+  }
+
+  lesson = if town.route == :mill { lesson_for(parade, town) } else { none }
+  if lesson is none { road_ahead(parade.station, town) } else { lesson }
+}
+
+// On the first route, the old caller says when to call.
+fn lesson_for(parade: Parade, town: Town) -> Advice? {
+  side = old_caller.choose_side(parade, town)
+  if side != :straight { return :call_now(side) }
+  call = parade.latest_call()
+  if call.side != :straight { return :let_go }
+  if call.effort == :pull and parade.arms_percent() < tiring_percent { :tiring } else { none }
+}
+
+fn road_ahead(station: F64, town: Town) -> Advice? {
+  is_climbing = town.leg_at(station).is_uphill
+  if not is_climbing
+      and town.leg_at(station + 80.0).is_uphill
+      and not town.leg_at(station + warning_distance).is_uphill {
+    return :hill_ahead
+  }
+
+  for bend in town.street.bends {
+    distance = bend.station - station
+    if 0.0 < distance <= warning_distance {
+      tens = (distance / 10.0).ceil().to_int_clamped(1, 100)
+      return :corner(if bend.turn < 0.0 { :left } else { :right }, tens * 10)
+    }
+  }
+
+  if is_climbing { :climbing } else { none }
+}

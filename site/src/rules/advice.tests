@@ -1,0 +1,47 @@
+import ./calls { Call, Effort }
+
+fn words_at(station: F64, town: Town) -> Text { road_ahead(station, town)?.words() else "" }
+
+// The middles of Chapel Hill's first two corners are 112.2 and 201.6 meters along.
+test "the hill and each corner are announced in turn" {
+  town = Town(:chapel)
+  expect words_at(25.0, town) == ""
+  expect words_at(40.0, town) == "A hill is coming. Save their arms for it."
+  expect words_at(90.0, town) == "Corner to the right in 30 m."
+  expect words_at(120.0, town) == "Uphill! This needs a good pull."
+  expect words_at(195.0, town) == "Corner to the left in 10 m."
+}
+
+test "a scrape names what's hit, and says to call the other way" {
+  town = Town(:market)
+  var parade = Parade(town)
+  while parade.scrapes.all.is_empty() or parade.marshal.is_halting {
+    parade.advance(Call { effort: :steady, side: :left }, town)
+  }
+
+  // The odd numbers are on the left, and the fourth of them is just ahead of the start.
+  expect advise(parade, town)?.words() == "Scraping house no. 7! Call right."
+}
+
+test "a slow beginner who does as they're told gets down Miller's Lane unscratched" {
+  set_time_limit(2m)
+  town = Town(:mill)
+  var effort = each(Effort.steady, Effort.pull)
+  var parade = Parade(town), seen = List<Advice?>(), call = Call { effort }
+  while not parade.is_home() and parade.ticks < 12_000 {
+    seen.push(advise(parade, town))
+
+    // They take two thirds of a second to react.
+    noticed = seen[max(seen.size - 40, 0)]
+    if noticed is some(:tiring) { effort = :steady }
+    call = match noticed {
+      some(:call_now(side)) => Call { effort, side }
+      some(:spent) | some(:resting) => Call { effort: :ease }
+      else => Call { effort }
+    }
+
+    parade.advance(call, town)
+  }
+
+  expect parade.is_home() and parade.scrapes.all.is_empty()
+}
