@@ -2,7 +2,9 @@
 import widgets/dialog
 import ./game
 import ./gauges { Gauges }
+import ./maps { RouteMap }
 import ./pad { Pad }
+import ./results { Results }
 import ./rules/controls
 import ./stage { Stage }
 import ./title { Title }
@@ -10,11 +12,14 @@ import ./title { Title }
 view Page() {
   <main class="dark" on.keydown={hear_key(event)} on.keyup={game.release(:key(event.code))}>
     <Stage/>
-    if game.phase == :title {
-      <Title/>
-    } else {
-      <Gauges/>
-      <Pad/>
+    match game.phase {
+      :title => <Title/>
+      :finished(report) => <Results report={report}/>
+      :playing | :paused => {
+        <Gauges/>
+        <RouteMap/>
+        <Pad/>
+      }
     }
     if game.phase == :paused { <PauseMenu/> }
   </main>

@@ -2,6 +2,7 @@
 import ./rules/controls { Control, Held, Holder }
 import ./rules/old_caller
 import ./rules/parade { Parade }
+import ./rules/report { Report }
 import ./rules/routes { Route }
 import ./rules/town { Town }
 import ./rules/wagon { ticks_per_second }
@@ -9,7 +10,10 @@ import ./rules/wagon { ticks_per_second }
 // A stalled tab gets no frames, so a long gap counts as this many milliseconds.
 const longest_frame = 250.0
 
-pub type Phase = title | playing | paused
+// The wagon rolls on into the harvest field for this long before the map is shown.
+const closing_ticks = 2 * ticks_per_second
+
+pub type Phase = title | playing | paused | finished(Report)
 
 pub var phase = Phase.title
 pub var town = Town(:mill)
@@ -82,4 +86,7 @@ fn tick_behind_title() {
 fn tick() {
   if @current.ticks == 0 and @held.is_empty() { return }
   @current.advance(@held.call(), @town)
+  if @current.finish_tick is some(crossed) and @current.ticks >= crossed + closing_ticks {
+    @phase = :finished(Report(@current, @town))
+  }
 }

@@ -1,4 +1,4 @@
-import test_tabs { BrowserTab, css, open_blank_tab, wait }
+import test_tabs { BrowserTab, becomes_true, css, open_blank_tab, wait }
 
 // A small window and a low frame rate keep a test quick, and the parade runs just the same.
 pub fn open_game(width: Int = 800, height: Int = 500) -> BrowserTab {
@@ -24,3 +24,5 @@ pub fn hold(tab: BrowserTab, key: Str, time: Duration) {
 pub fn pressed(tab: BrowserTab) -> List<Text> {
   tab.texts(css("[aria-label=Calls] [aria-pressed=true]"))
 }
+
+pub fn finish(tab: BrowserTab) { expect becomes_true(4m, () => tab.is_visible("Haul again")) }

@@ -28,6 +28,8 @@ pub table Route | title: Str         | summary: Str                             
   chapel        | "Chapel Hill"      | "A long climb, tight turns and the old gate."  | 150
 }
 
+pub fn Route.next(self) -> Route? { Route.all.get(Int(self) + 1) }
+
 pub fn Route.legs(self) -> List<Leg> {
   match self {
     :mill => mill_legs()

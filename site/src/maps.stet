@@ -1,0 +1,95 @@
+// Maps of the route, with north at the top. Their units are meters.
+import ./game
+import ./rules/report { Entry, Report, pin_size }
+import ./rules/street { stretches }
+import ./rules/town { Town }
+import ./rules/vector { Vector }
+
+fn points_of(places: [Vector]) -> Text {
+  places.map(place => "{place.x.to_fixed(1)},{place.y.to_fixed(1)}").join(" ")
+}
+
+fn corners_of(town: Town) -> List<Vector> {
+  [Vector {}] + stretches(town.legs).map(stretch => stretch.end)
+}
+
+// A square that holds all the places, with a margin.
+fn frame_round(places: [Vector], margin: F64) -> Text {
+  (xs, ys) = (places.map(place => place.x), places.map(place => place.y))
+  low = Vector { x: xs.min() else 0.0, y: ys.min() else 0.0 }
+  high = Vector { x: xs.max() else 0.0, y: ys.max() else 0.0 }
+  middle = low.mix(high, 0.5)
+  size = max(high.x - low.x, high.y - low.y) + 2.0 * margin
+  "{middle.x - size / 2.0} {middle.y - size / 2.0} {size} {size}"
+}
+
+// The small map in a corner of the screen.
+pub view RouteMap() {
+  live corners = corners_of(game.town)
+  live cart = game.current.wagon()
+  live line = game.current.ropes[1].knots.map(knot => knot.point)
+
+  <svg
+    class="route-map"
+    viewBox={frame_round(@corners, 26.0)}
+    role="img"
+    aria-label="Where you are"
+  >
+    <polyline class="route" points={points_of(@corners)}/>
+    <circle
+      class="goal"
+      cx={@corners[@corners.size - 1].x}
+      cy={@corners[@corners.size - 1].y}
+      r="11"
+    />
+    <polyline class="haulers" points={points_of(@line)}/>
+    for index, scrape in game.current.scrapes.all key index {
+      <circle class="scrape" cx={scrape.start.x} cy={scrape.start.y} r="4"/>
+    }
+    <circle class="wagon" cx={@cart.center.x} cy={@cart.center.y} r="9"/>
+  </svg>
+}
+
+// The map at the end, which has the wagon's track and every scrape.
+pub view ScrapeMap(town: Town, report: Report) {
+  live corners = corners_of(town)
+  live frame = frame_round(@corners + report.entries.map(entry => entry.pin), 30.0)
+
+  <svg
+    class="scrape-map"
+    viewBox={@frame}
+    role="img"
+    aria-label="A map with {report.entries.size.with_noun("scrape", "scrapes")}"
+  >
+    <polyline class="paving" points={points_of(@corners)}/>
+    for index, block in town.blocks key index {
+      <polygon
+        class="block"
+        class.prop={block.prop is not none}
+        points={points_of(block.outline.corners)}
+      />
+    }
+    <Sign place={town.street.point_at(10.0, 0.0)} words="Start"/>
+    <Sign place={town.street.point_at(town.street.finish + 22.0, 0.0)} words="Home"/>
+    <polyline class="track" points={points_of(report.trail)}/>
+    for index, halt in report.halts key index {
+      <rect class="halt" x={halt.x - 2.5} y={halt.y - 2.5} width="5" height="5"/>
+    }
+    for entry in report.entries {
+      <polyline class="leader" points={points_of([entry.place, entry.pin])}/>
+      <circle class="scrape" cx={entry.place.x} cy={entry.place.y} r="2.2"/>
+    }
+    for entry in report.entries { <Pin entry={entry}/> }
+  </svg>
+}
+
+view Sign(place: Vector, words: Str) {
+  <text class="sign" x={place.x} y={place.y}>{words}</text>
+}
+
+view Pin(entry: Entry) {
+  <g class="pin">
+    <circle cx={entry.pin.x} cy={entry.pin.y} r={pin_size * 0.47}/>
+    <text x={entry.pin.x} y={entry.pin.y}>{entry.number}</text>
+  </g>
+}

@@ -1,0 +1,52 @@
+.results {
+  position: fixed;
+  inset: 0;
+  display: flex;
+  align-items: safe center;
+  justify-content: center;
+  gap: clamp(1rem, 3vw, 2.5rem);
+  padding: 1.25rem;
+  overflow-y: auto;
+  background: rgb(36 20 28 / 0.86);
+  backdrop-filter: blur(10px);
+}
+
+figure { flex: 0 0 min(100dvh - 6rem, 48vw); margin: 0; overflow: hidden; border-radius: var(--radius); background: #fdf6e2 }
+figcaption { display: flex; flex-wrap: wrap; justify-content: center; gap: 0 1.2rem; margin: 0; padding: 0.5rem; font-size: 0.85rem; color: #5d422c }
+figcaption span::before { content: ""; display: inline-block; width: 0.7rem; height: 0.7rem; margin-right: 0.4rem; vertical-align: middle }
+figcaption .track::before { width: 1.2rem; height: 0.2rem; background: #1f7a74 }
+figcaption .scrape::before { border-radius: 50%; background: #d8321c }
+figcaption .halt::before { background: #23283a }
+
+.account { flex: 0 1 31rem; display: grid; gap: 1.1rem; min-width: 0 }
+h1 { margin: 0; font-size: clamp(1.8rem, 4vw, 3rem); color: var(--gold) }
+hgroup p { margin: 0.2rem 0 0; font-size: 1.05rem; color: var(--cream) }
+
+.ribbons { display: grid; grid-template-columns: repeat(3, 1fr); gap: 0.6rem; margin: 0; padding: 0 }
+
+.ribbons li {
+  display: grid;
+  align-content: start;
+  justify-items: center;
+  gap: 0.15rem;
+  margin: 0;
+  padding: 0.7rem 0.3rem;
+  border: 1px dashed var(--edge);
+  border-radius: var(--radius);
+  text-align: center;
+}
+
+.ribbons :global(svg) { width: 2.2rem; height: 2.2rem; opacity: 0.3 }
+.ribbons small { font-size: 0.8rem; color: var(--faded) }
+.ribbons .won { border: 1px solid var(--gold); background: rgb(245 189 58 / 0.14) }
+.ribbons .won :global(svg) { color: var(--gold); opacity: 1 }
+
+.scrapes { --row-background: #2d1a24; max-height: max(9rem, 100dvh - 29rem); margin: 0; border-radius: var(--radius); font-size: 0.9rem }
+.scrapes :global(td) { white-space: normal }
+footer button:not(.primary) { border: 1px solid var(--edge); color: var(--cream); background: none }
+
+@media (max-width: 760px) and (orientation: portrait) {
+  .results { flex-direction: column; align-items: stretch; justify-content: start; padding: 0.75rem }
+  figure, .account { flex: none }
+  footer { grid-row: 3 }
+}

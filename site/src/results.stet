@@ -1,0 +1,92 @@
+// The screen at the end of a parade.
+import fields
+import icons { Icon }
+import extra/data_table
+import extra/zoomable { Zoomable }
+import ./game
+import ./maps { ScrapeMap }
+import ./rules/parade { clock_time }
+import ./rules/report { Entry, Report, Ribbon }
+
+pub view Results(report: Report) {
+  <section class="results" aria-label="How it went">
+    <figure>
+      <Zoomable label="The map of every scrape">
+        <ScrapeMap town={game.town} report={report}/>
+      </Zoomable>
+      <figcaption>
+        <span class="track">"The wagon's track"</span>
+        <span class="scrape">"Scrape"</span>
+        <span class="halt">"Marshal's stop"</span>
+      </figcaption>
+    </figure>
+    <div class="account">
+      <hgroup>
+        <h1>"Harvest home!"</h1>
+        <p>"{report.route.title}. {report.verdict()}"</p>
+      </hgroup>
+      <ul class="ribbons">
+        for ribbon in Ribbon.all { <RibbonCard report={report} ribbon={ribbon}/> }
+      </ul>
+      if not report.entries.is_empty() { <ScrapeTable entries={report.entries}/> }
+      <WhatNext report={report}/>
+    </div>
+  </section>
+}
+
+fn figure_for(report: Report, ribbon: Ribbon) -> Text {
+  match ribbon {
+    :unscratched => report.entries.size.with_noun("scrape", "scrapes")
+    :punctual => "{clock_time(report.seconds)} of {clock_time(report.route.bell_seconds)}"
+    :courteous => report.halts.size.with_noun("stop", "stops")
+  }
+}
+
+view RibbonCard(report: Report, ribbon: Ribbon) {
+  <li class.won={report.has_won(ribbon)} title={ribbon.condition}>
+    <Icon name={icons.award}/>
+    <strong>{figure_for(report, ribbon)}</strong>
+    <small>
+      if report.has_won(ribbon) { "Won: {ribbon.title}" } else { "Missed: {ribbon.title}" }
+    </small>
+  </li>
+}
+
+data Row { number: Int, seconds: Int, place: Text, kilometers_an_hour: F64 }
+Row is fields.Fields
+
+fn row_for(entry: Entry) -> Row {
+  place = "{entry.street}, {entry.what}"
+  Row { number: entry.number, seconds: entry.seconds, place, kilometers_an_hour: entry.speed * 3.6 }
+}
+
+view ScrapeTable(entries: List<Entry>) {
+  live columns = [
+    data_table.column("number", "No.", width: 64, numeric: true),
+    data_table.column("place", "What was hit"),
+    data_table.column("seconds", "Time", width: 76, numeric: true),
+    data_table.column("kilometers_an_hour", "km/h", width: 76, numeric: true),
+  ]
+  live table =
+    data_table.table(entries.map(row_for), row => "{row.number}", @columns, is_paged: false)
+
+  <data_table.Table table={@table} label="Scrapes" cards={false} class="scrapes">
+    view cell(row, field) {
+      match field {
+        "seconds" => "{clock_time(row.seconds)}"
+        "kilometers_an_hour" => "{row.kilometers_an_hour.to_fixed(1)}"
+        else => "{@table.cell_text(row, field)}"
+      }
+    }
+  </data_table.Table>
+}
+
+view WhatNext(report: Report) {
+  <footer class="row">
+    <button class="primary" autofocus on.click={game.start(report.route)}>"Haul again"</button>
+    if report.route.next() is some(next) {
+      <button on.click={game.start(next)}>"On to {next.title}"</button>
+    }
+    <button on.click={game.show_title()}>"Choose a route"</button>
+  </footer>
+}

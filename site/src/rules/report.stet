@@ -1,0 +1,99 @@
+// How a parade went.
+import ./parade { Parade }
+import ./routes { Route }
+import ./scrapes { Scrape }
+import ./town { Town }
+import ./vector { Vector }
+import ./wagon { ticks_per_second }
+
+// The width of a numbered pin on the map, in meters.
+pub const pin_size = 13.0
+
+pub table Ribbon | title: Str        | condition: Str {
+  unscratched    | "Not a scratch"   | "Get home with no scrapes"
+  punctual       | "Before the bell" | "Get home before the town bell rings"
+  courteous      | "No whistle"      | "Never make the marshal stop you"
+}
+
+// A scrape as it's listed. It happened at `place`, and its number goes at `pin`.
+pub data Entry {
+  key number: Int,
+  place: Vector,
+  pin: Vector,
+  seconds: Int,
+  street: Text,
+  what: Text,
+  speed: F64,
+}
+
+pub data Report {
+  route: Route,
+  seconds: Int,
+  entries: List<Entry>,
+  halts: List<Vector>,
+  trail: List<Vector>,
+}
+
+pub fn Report.new(parade: Parade, town: Town) -> Report {
+  // Every scrape is there, numbered in order, and at the place where it happened.
+  claim result.entries.size == parade.scrapes.all.size
+  claim every index, scrape in parade.scrapes.all {
+    result.entries[index].number == index + 1
+      and identical(result.entries[index].place, scrape.start)
+  }
+
+  var entries = List<Entry>()
+  for scrape in parade.scrapes.all { entries.push(entry_for(scrape, entries, town)) }
+
+  Report {
+    route: town.route,
+    seconds: parade.seconds(),
+    entries,
+    halts: parade.marshal.halts.map(halt => halt.point),
+    trail: parade.trail + [parade.wagon().center],
+  }
+}
+
+fn entry_for(scrape: Scrape, earlier: [Entry], town: Town) -> Entry {
+  block = town.blocks[scrape.block]
+  Entry {
+    number: earlier.size + 1,
+    place: scrape.start,
+    pin: free_place(scrape.start, -block.outline.outward(0), earlier),
+    seconds: scrape.first_tick / ticks_per_second,
+    street: town.legs[block.leg].name,
+    what: block.name,
+    speed: scrape.speed,
+  }
+}
+
+// A pin goes behind the houses, in the nearest place where it covers no other.
+fn free_place(place: Vector, away: Vector, earlier: [Entry]) -> Vector {
+  var distance = pin_size * 1.2
+  loop {
+    for swing in [0.0, -0.5, 0.5, -1.0, 1.0] {
+      pin = place + Vector.at_angle(away.angle() + swing) * distance
+      if not earlier.any(entry => entry.pin.distance_to(pin) < pin_size) { return pin }
+    }
+
+    distance += pin_size / 2.0
+  }
+}
+
+pub fn Report.has_won(self, ribbon: Ribbon) -> Bool {
+  match ribbon {
+    :unscratched => @entries.is_empty()
+    :punctual => @seconds < @route.bell_seconds
+    :courteous => @halts.is_empty()
+  }
+}
+
+pub fn Report.verdict(self) -> Str {
+  if Ribbon.all.all(ribbon => @has_won(ribbon)) { return "They'll sing of this one for years." }
+  match @entries.size {
+    0 => "The paint is as fresh as it was this morning."
+    1..=2 => "Nothing that a lick of paint won't hide."
+    3..=6 => "The carpenter will eat well this winter."
+    else => "The streets are a little wider than they were."
+  }
+}

@@ -1,0 +1,30 @@
+import ./calls { Call }
+
+fn report_of(seconds: Int, halts: Size) -> Report {
+  Report { route: :mill, seconds, entries: [], halts: List.filled(halts, Vector {}), trail: [] }
+}
+
+fn ribbons(report: Report) -> List<Ribbon> { Ribbon.all.filter(ribbon => report.has_won(ribbon)) }
+
+test "the bell on Miller's Lane rings as the clock turns to 1:25" {
+  expect ribbons(report_of(84, 0)) == [:unscratched, :punctual, :courteous]
+  expect ribbons(report_of(85, 0)) == [:unscratched, :courteous]
+  expect ribbons(report_of(84, 1)) == [:unscratched, :punctual]
+}
+
+test "a wagon that's dragged along the left wall has a pin for each house, and none is hidden" {
+  set_time_limit(2m)
+  town = Town(:mill)
+  var parade = Parade(town)
+  while parade.station < 90.0 { parade.advance(Call { effort: :steady, side: :left }, town) }
+
+  report = Report(parade, town)
+  expect report.entries.size >= 6 and not report.has_won(:unscratched)
+  for entry in report.entries {
+    // Miller's Lane runs north, with its left wall 10 meters to the west.
+    expect entry.street == "Miller's Lane"
+      and entry.place.x.is_near(-10.0, 0.1)
+      and entry.pin.x < -15.0
+    expect report.entries.count(other => other.pin.distance_to(entry.pin) < pin_size) == 1
+  }
+}
