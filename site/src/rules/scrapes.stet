@@ -62,12 +62,17 @@ pub fn Scrapes.ongoing(self, tick: Int) -> Scrape? {
   @all.last_where(scrape => tick - scrape.last_tick <= ticks_per_second / 2)
 }
 
-// A touch within a second of the last one on the same block is part of the same scrape.
-pub fn Scrapes.record(edit self, touch: Touch, tick: Int) {
-  spec goes_on = any scrape in old @all {
-    scrape.block == touch.block and tick - scrape.last_tick <= 60
-  }
+// A touch is part of an earlier scrape on the same block if it comes within a second of it, or
+// within a meter, as it does when the marshal has stopped the wagon against a wall.
+fn Scrape.goes_on_with(self, touch: Touch, tick: Int) -> Bool {
+  claim if result { @block == touch.block }
 
+  is_close = tick - @last_tick <= ticks_per_second or @end.distance_to(touch.point) <= 1.0
+  @block == touch.block and is_close
+}
+
+pub fn Scrapes.record(edit self, touch: Touch, tick: Int) {
+  spec goes_on = any scrape in old @all { scrape.goes_on_with(touch, tick) }
   claim @all.size == old @all.size + if goes_on { 0 } else { 1 }
   claim any scrape in @all { scrape.block == touch.block and scrape.last_tick == tick }
 
@@ -80,11 +85,7 @@ pub fn Scrapes.record(edit self, touch: Touch, tick: Int) {
     })
   }
 
-  ongoing = @all.find_last_where(scrape => {
-    scrape.block == touch.block and tick - scrape.last_tick <= ticks_per_second
-  })
-
-  if ongoing is some(index) {
+  if @all.find_last_where(scrape => scrape.goes_on_with(touch, tick)) is some(index) {
     @all[index] = Scrape { ..@all[index], end: touch.point, last_tick: tick }
   } else {
     Touch { block, point, speed } = touch

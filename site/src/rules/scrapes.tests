@@ -2,14 +2,15 @@ const north = Vector { y: -1.0 }
 
 fn touch_at(block: Int, x: F64) -> Touch { Touch { block, point: Vector { x }, speed: x } }
 
-test "touches on one block join up, until there's a gap of over a second" {
+test "touches on one block join up, until there's a gap of over a second and over a meter" {
   var scrapes = Scrapes()
   scrapes.record(touch_at(4, 1.0), 100)
   scrapes.record(touch_at(5, 2.0), 101)
   scrapes.record(touch_at(4, 3.0), 160)
-  scrapes.record(touch_at(4, 4.0), 221)
+  scrapes.record(touch_at(4, 4.5), 221)
+  scrapes.record(touch_at(4, 5.0), 900)
   found = scrapes.all.map(scrape => (scrape.block, scrape.start.x, scrape.end.x, scrape.speed))
-  expect found == [(4, 1.0, 3.0, 1.0), (5, 2.0, 2.0, 2.0), (4, 4.0, 4.0, 4.0)]
+  expect found == [(4, 1.0, 3.0, 1.0), (5, 2.0, 2.0, 2.0), (4, 4.5, 5.0, 4.5)]
 }
 
 // Miller's Lane is 20 meters wide, and the wagon is 5.
