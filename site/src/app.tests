@@ -1,4 +1,4 @@
-import test_tabs { BrowserTab, TestColor, open_blank_tab, role, wait }
+import test_tabs { BrowserTab, TestColor, css, open_blank_tab, role, wait }
 import ./helpers { hold, open_game, pressed, start_route }
 
 with test_tabs
@@ -82,4 +82,17 @@ test "leaving the tab pauses a parade, but not the title" {
   expect tab.is_visible("The parade is waiting")
   tab.click("Choose a route")
   expect tab.is_focused("Chapel Hill")
+}
+
+test "on a phone, the routes and the controls all fit on the screen without overlapping" {
+  tab = open_game(390, 780)
+  last_route = tab.bounding_box(role(:button, "Chapel Hill"))
+  expect last_route.y + last_route.height <= 780.0
+  tab.click("Miller's Lane")
+  boxes = tab.bounding_boxes(css("header, .route-map, .ropes, .advice p, .pad button"))
+  expect boxes.size == 8
+  for index, box in boxes {
+    expect 0.0 <= box.x and box.x + box.width <= 390.0 and box.y + box.height <= 780.0
+    expect not boxes[..index].any(other => other.overlaps(box))
+  }
 }

@@ -56,13 +56,17 @@ button small { grid-column: 1 / -1; font-size: 0.9rem; color: var(--faded) }
     inset: auto 0 0;
     width: auto;
     max-height: 70%;
-    gap: 0.7rem;
-    padding: 1rem 1.25rem;
+    gap: 0.55rem;
+    padding: 0.8rem 1rem;
     border-top: 3px solid var(--gold);
     border-right: 0;
   }
 
   h1 { font-size: 1.6rem }
   h1 small { display: inline }
-  p, dl { font-size: 0.9rem }
+  p, dl, .aside, button small { font-size: 0.82rem; line-height: 1.35 }
+  dl, nav { gap: 0.3rem }
+  kbd { width: 1.4rem; height: 1.4rem }
+  button { padding: 0.4rem 0.8rem }
+  button strong { font-size: 1.05rem }
 }

@@ -39,12 +39,14 @@ fn aimed_at(target: Vector, forward: Vector, distance: F64, height: F64, screen:
 pub fn best_direction(parade: Parade) -> Vector {
   cart = parade.wagon()
   along_ropes = (parade.ropes[1].knots[16].point - cart.center).unit()
-  cart.forward.mix(along_ropes, 0.6).unit()
+  cart.forward.mix(along_ropes, 0.45).unit()
 }
 
 // The player's view, from above and behind the wagon.
 pub fn Camera.behind(wagon: Vector, forward: Vector, screen: Screen) -> Camera {
-  aimed_at(wagon + forward * 16.0, forward, 44.0, 38.0, screen)
+  // An upright phone has its controls under the wagon, so the camera aims nearer to it.
+  lead = if screen.width > screen.height { 16.0 } else { 10.0 }
+  aimed_at(wagon + forward * lead, forward, 28.0 + lead, 38.0, screen)
 }
 
 // The view behind the title, from over the haulers' heads, which leaves room for the menu.
@@ -59,8 +61,8 @@ pub fn Camera.facing(wagon: Vector, forward: Vector, screen: Screen) -> Camera {
   } else {
     Camera {
       ..camera,
-      middle: Vector { x: screen.width / 2.0, y: screen.height * 0.3 },
-      focal_length: screen.height * 0.62,
+      middle: Vector { x: screen.width / 2.0, y: screen.height * 0.2 },
+      focal_length: screen.height * 0.45,
     }
   }
 }

@@ -44,15 +44,11 @@ fn gait(parade: Parade, number: Int) -> Stance {
   if steps % 2 == 0 { :left_foot } else { :right_foot }
 }
 
-// Those who have stepped back through a wall are indoors, and aren't shown.
 pub fn onlookers(parade: Parade, town: Town, camera: Camera) -> List<Person> {
   var found = List<Person>()
   for index, onlooker in parade.onlookers {
     place = parade.cordon.people[parade.first_onlooker() + index]
-    if not camera.sees(place, 2.0) { continue }
-    is_displaced =
-      0.3 < place.distance_to(onlooker.curb) and onlooker.station < parade.station + 20.0
-    if is_displaced and is_indoors(place, town) { continue }
+    if not camera.sees(place, 2.0) or is_hidden(place, town, camera) { continue }
     is_cheering =
       (onlooker.station - parade.station).abs() < 30.0 and (parade.ticks / 14 + index * 3) % 7 < 2
     figure = Figure {
@@ -67,10 +63,17 @@ pub fn onlookers(parade: Parade, town: Town, camera: Camera) -> List<Person> {
   found
 }
 
-fn is_indoors(place: Vector, town: Town) -> Bool {
-  town.blocks.any(
-    block => block.center.distance_to(place) < 12.0 and block.outline.clearance(place) < 0.0
-  )
+// Someone who has stepped back through a wall is indoors. Someone who is close behind one is out of
+// sight too, though the order of painting could put them on its roof.
+fn is_hidden(place: Vector, town: Town, camera: Camera) -> Bool {
+  nearer = place.step_toward(camera.foot, 2.5)
+  for block in town.blocks {
+    if block.center.distance_to(place) > 12.0 { continue }
+    if block.outline.clearance(place) < 0.0 { return true }
+    if block.prop is none and block.outline.clearance(nearer) < 0.0 { return true }
+  }
+
+  false
 }
 
 // A taut span is bright and straight, and a slack one is dull and sags to the ground.
