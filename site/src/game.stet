@@ -1,7 +1,9 @@
 // The state of the page, and everything that changes it.
+import storage
 import ./rules/controls { Control, Held, Holder }
 import ./rules/old_caller
 import ./rules/parade { Parade }
+import ./rules/records { Records }
 import ./rules/report { Report }
 import ./rules/routes { Route }
 import ./rules/town { Town }
@@ -19,6 +21,9 @@ pub var phase = Phase.title
 pub var town = Town(:mill)
 pub var current = Parade(@town)
 pub var held = Held()
+
+live saved = storage.slot("records", Records {})
+pub live best_so_far = @saved.value
 
 pub fn start(route: Route) {
   set_out(route)
@@ -87,6 +92,8 @@ fn tick() {
   if @current.ticks == 0 and @held.is_empty() { return }
   @current.advance(@held.call(), @town)
   if @current.finish_tick is some(crossed) and @current.ticks >= crossed + closing_ticks {
-    @phase = :finished(Report(@current, @town))
+    outcome = Report(@current, @town)
+    @saved.change(it => it.add(outcome))
+    @phase = :finished(outcome)
   }
 }

@@ -56,4 +56,8 @@ test "an unguided parade ends with each of its scrapes on the map and in the lis
   tab.click("On to The Market Round")
   wait(1s)
   expect tab.texts(css("h1, #time, #scrapes")) == ["High Street", "0:00", "0"]
+
+  tab.reload()
+  record = "Best time {clock_time(expected.ticks / 60)}. Fewest scrapes {scrapes.size}."
+  expect tab.texts(css("nav small"))[0] == record
 }

@@ -51,6 +51,11 @@ button:hover, button:focus-visible { border-color: var(--gold); background: rgb(
 button strong { font: 700 1.25rem var(--font-heading); color: var(--gold) }
 button small { grid-column: 1 / -1; font-size: 0.9rem; color: var(--faded) }
 
+.ribbons { display: flex; align-items: center }
+.ribbon { display: grid; color: var(--edge) }
+.ribbon.won { color: var(--gold) }
+.ribbon :global(svg) { width: 1.3rem; height: 1.3rem }
+
 @media (max-width: 760px) and (orientation: portrait) {
   .title {
     inset: auto 0 0;

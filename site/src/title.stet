@@ -1,6 +1,9 @@
 // The first screen, which explains the calls and offers the routes.
+import icons { Icon }
 import ./game
 import ./picture/colors
+import ./rules/parade { clock_time }
+import ./rules/report { Ribbon }
 import ./rules/routes { Route }
 
 pub view Title() {
@@ -33,6 +36,8 @@ view Key(cap: Str, color: Literal?, call: Str, children: view()) {
 }
 
 view RouteButton(route: Route) {
+  live best = game.best_so_far.best(route)
+
   <button
     class="plain"
     aria-label={route.title}
@@ -40,6 +45,25 @@ view RouteButton(route: Route) {
     on.click={game.start(route)}
   >
     <strong>{route.title}</strong>
-    <small>{route.summary}</small>
+    <span class="ribbons">
+      for ribbon in Ribbon.all {
+        <Rosette ribbon={ribbon} is_won={@best?.ribbons.has(ribbon) else false}/>
+      }
+    </span>
+    if @best is some(best) {
+      <small>"Best time {clock_time(best.seconds)}. Fewest scrapes {best.scrapes}."</small>
+    } else {
+      <small>{route.summary}</small>
+    }
   </button>
+}
+
+view Rosette(ribbon: Ribbon, is_won: Bool) {
+  <span
+    class="ribbon"
+    class.won={is_won}
+    title={if is_won { "Won: {ribbon.title}" } else { "{ribbon.condition}" }}
+  >
+    <Icon name={icons.award}/>
+  </span>
 }

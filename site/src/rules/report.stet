@@ -1,4 +1,5 @@
 // How a parade went.
+import json { Json }
 import ./parade { Parade }
 import ./routes { Route }
 import ./scrapes { Scrape }
@@ -14,6 +15,8 @@ pub table Ribbon | title: Str        | condition: Str {
   punctual       | "Before the bell" | "Get home before the town bell rings"
   courteous      | "No whistle"      | "Never make the marshal stop you"
 }
+
+pub Ribbon is Json
 
 // A scrape as it's listed. It happened at `place`, and its number goes at `pin`.
 pub data Entry {

@@ -1,0 +1,24 @@
+import test_tabs { css }
+import ./helpers { open_game }
+
+with test_tabs
+
+test "each route shows its own record and ribbons" {
+  tab = open_game()
+  expect tab.count(css(".ribbon")) == 9 and tab.count(css(".ribbon.won")) == 0
+  tab.store(:local, "records", `{"market":{"seconds":121,"scrapes":1,"ribbons":["punctual"]}}`)
+  expect tab.texts(css("nav small")) == [
+    "Two wide bends, to learn the ropes.",
+    "Best time 2:01. Fewest scrapes 1.",
+    "A long climb, tight turns and the old gate.",
+  ]
+  expect tab.attribute(css("button:nth-child(2) .won"), "title") == "Won: Before the bell"
+}
+
+test "records that can't be read don't stop the game" {
+  tab = open_game()
+  tab.store(:local, "records", `{"mill":7`)
+  tab.reload()
+  tab.click("Miller's Lane")
+  expect tab.is_visible("Hold ↑ Pull to set off.")
+}
