@@ -6,11 +6,17 @@ import ./maps { RouteMap }
 import ./pad { Pad }
 import ./results { Results }
 import ./rules/controls
+import ./sound
 import ./stage { Stage }
 import ./title { Title }
 
 view Page() {
-  <main class="dark" on.keydown={hear_key(event)} on.keyup={game.release(:key(event.code))}>
+  <main
+    class="dark"
+    on.keydown={hear_key(event)}
+    on.keyup={game.release(:key(event.code))}
+    on.click={sound.wake()}
+  >
     <Stage/>
     match game.phase {
       :title => <Title/>
@@ -29,6 +35,7 @@ fn hear_key(event: KeyEvent) {
   if game.phase != :playing or event.ctrl or event.meta or event.alt { return }
   if controls.control_for_key(event.code) is some(control) {
     event.prevent_default()
+    sound.wake()
     game.press(:key(event.code), control)
   } else if event.key == "Escape" and not event.repeat {
     event.prevent_default()

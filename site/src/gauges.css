@@ -16,6 +16,8 @@ header {
   padding: 0.4rem 0.5rem 0.6rem 0.9rem;
 }
 
+.buttons { display: flex }
+.buttons :global(button) { color: var(--cream) }
 h1 { margin: 0; font-size: 1.2rem; color: var(--gold) }
 dl { grid-area: figures; display: flex; gap: 1.4rem; margin: 0 }
 dt { font-size: 0.78rem; color: var(--faded) }

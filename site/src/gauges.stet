@@ -5,6 +5,7 @@ import ./picture/colors
 import ./rules/advice
 import ./rules/parade { clock_time }
 import ./rules/rope { hauler_count }
+import ./sound { SoundButton }
 
 pub view Gauges() {
   <Progress/>
@@ -25,9 +26,12 @@ view Progress() {
       <div><dt>"Bell"</dt><dd id="bell">{clock_time(@bell)}</dd></div>
       <div><dt>"Scrapes"</dt><dd id="scrapes">{game.current.scrapes.all.size}</dd></div>
     </dl>
-    <button class="ghost icon" aria-label="Pause" title="Pause (Esc)" on.click={game.pause()}>
-      <Icon name={icons.pause}/>
-    </button>
+    <div class="buttons">
+      <SoundButton/>
+      <button class="ghost icon" aria-label="Pause" title="Pause (Esc)" on.click={game.pause()}>
+        <Icon name={icons.pause}/>
+      </button>
+    </div>
   </header>
 }
 

@@ -38,6 +38,7 @@ test "the strip shows how far each call has gone" {
 }
 
 test "pulling wears their arms out, and easing rests them" {
+  set_time_limit(3m)
   tab = start_route("Chapel Hill")
   tab.key_down("up")
   wait(10s)
@@ -50,4 +51,14 @@ test "pulling wears their arms out, and easing rests them" {
   tab.key_down("down")
   wait(20s)
   expect figures(tab, "#arms, #speed") == ["100%", "0 km/h"]
+}
+
+test "muting is remembered, and the keys still work after a click on it" {
+  tab = start_route("Miller's Lane")
+  tab.click("Mute")
+  hold(tab, "up", 1s)
+  expect figures(tab, "#near") == ["Pull"]
+  tab.reload()
+  tab.click("Miller's Lane")
+  expect tab.attribute("Mute", "aria-pressed") == "true"
 }
