@@ -23,3 +23,4 @@ dialog { color: var(--cream); background: #2d1a24; border: 1px solid var(--edge)
 dialog h2 { font: 700 1.6rem var(--font-heading); color: var(--gold) }
 dialog.pause { width: 21rem; text-align: center }
 dialog.pause .stack { --gap: 0.6rem; margin-top: 1rem }
+dialog.pause button { width: 100% }

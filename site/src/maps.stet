@@ -53,7 +53,7 @@ pub view RouteMap() {
 // The map at the end, which has the wagon's track and every scrape.
 pub view ScrapeMap(town: Town, report: Report) {
   live corners = corners_of(town)
-  live frame = frame_round(@corners + report.entries.map(entry => entry.pin), 30.0)
+  live frame = frame_round(@corners + report.entries.map(entry => entry.pin), 36.0)
 
   <svg
     class="scrape-map"

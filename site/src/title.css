@@ -56,17 +56,8 @@ button small { grid-column: 1 / -1; font-size: 0.9rem; color: var(--faded) }
 .ribbon.won { color: var(--gold) }
 .ribbon :global(svg) { width: 1.3rem; height: 1.3rem }
 
-@media (max-width: 760px) and (orientation: portrait) {
-  .title {
-    inset: auto 0 0;
-    width: auto;
-    max-height: 70%;
-    gap: 0.55rem;
-    padding: 0.8rem 1rem;
-    border-top: 3px solid var(--gold);
-    border-right: 0;
-  }
-
+@media (max-width: 760px), (max-height: 680px) {
+  .title { gap: 0.55rem; padding: 0.8rem 1rem }
   h1 { font-size: 1.6rem }
   h1 small { display: inline }
   p, dl, .aside, button small { font-size: 0.82rem; line-height: 1.35 }
@@ -74,4 +65,14 @@ button small { grid-column: 1 / -1; font-size: 0.9rem; color: var(--faded) }
   kbd { width: 1.4rem; height: 1.4rem }
   button { padding: 0.4rem 0.8rem }
   button strong { font-size: 1.05rem }
+}
+
+@media (max-width: 760px) and (orientation: portrait) {
+  .title { inset: auto 0 0; width: auto; max-height: 70%; border-top: 3px solid var(--gold); border-right: 0 }
+}
+
+/* A phone on its side has room for the names of the calls, but not for what they do. */
+@media (max-height: 480px) {
+  dl { grid-auto-flow: column }
+  dd { display: none }
 }
