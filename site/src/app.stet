@@ -15,7 +15,7 @@ view Page() {
     class="dark"
     on.keydown={hear_key(event)}
     on.keyup={game.release(:key(event.code))}
-    on.click={sound.wake()}
+    on.pointerup={sound.wake()}
   >
     <Stage/>
     match game.phase {
@@ -32,6 +32,8 @@ view Page() {
 }
 
 fn hear_key(event: KeyEvent) {
+  // A Mac doesn't report a key that's let go while Command is down.
+  if event.meta { game.let_go() }
   if game.phase != :playing or event.ctrl or event.meta or event.alt { return }
   if controls.control_for_key(event.code) is some(control) {
     event.prevent_default()

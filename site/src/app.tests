@@ -96,3 +96,18 @@ test "on a phone, the routes and the controls all fit on the screen without over
     expect not boxes[..index].any(other => other.overlaps(box))
   }
 }
+
+test "the browser's own shortcuts aren't calls, and Command lets go of any that are held" {
+  tab = start_route("Miller's Lane")
+  tab.press("ctrl+a")
+  wait(1s)
+  expect tab.is_visible("Hold ↑ Pull to set off.")
+  tab.key_down("up")
+  tab.press("meta+c")
+  expect pressed(tab) == []
+}
+
+test "clicking about at random breaks nothing" {
+  set_time_limit(5m)
+  open_game(500, 320).run_random_steps(25)
+}

@@ -43,7 +43,7 @@ fn set_out(route: Route) {
 
 // A key that's let go during a pause is never heard of, so a pause lets go of them all.
 pub fn pause() {
-  @held = Held()
+  let_go()
   if @phase == :playing { @phase = :paused }
 }
 
@@ -56,6 +56,8 @@ pub fn press(holder: Holder, control: Control) {
 }
 
 pub fn release(holder: Holder) { @held.release(holder) }
+
+pub fn let_go() { @held = Held() }
 
 task pause_when_away {
   loop {

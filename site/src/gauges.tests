@@ -1,5 +1,5 @@
-import test_tabs { BrowserTab, css, role, wait }
-import ./helpers { hold, start_route }
+import test_tabs { BrowserTab, becomes_true, css, role, wait }
+import ./helpers { hold, number_in, start_route }
 
 with test_tabs
 
@@ -61,4 +61,17 @@ test "muting is remembered, and the keys still work after a click on it" {
   tab.reload()
   tab.click("Miller's Lane")
   expect tab.attribute("Mute", "aria-pressed") == "true"
+}
+
+test "a scrape is counted, named, and marked on the small map beside the wagon" {
+  set_time_limit(3m)
+  tab = start_route("The Market Round")
+  tab.key_down("left")
+  expect becomes_true(20s, () => tab.has_text(role(:status), "Scraping house no. 7! Call right."))
+  expect figures(tab, "#scrapes") == ["1"]
+
+  // High Street is 19 meters wide, and runs north from the map's origin.
+  expect number_in(tab, ".route-map .scrape", "cx").is_near(-9.5, 0.1)
+  expect -7.0 < number_in(tab, ".route-map .wagon", "cx") < -4.5
+  expect -34.0 < number_in(tab, ".route-map .wagon", "cy") < -24.0
 }

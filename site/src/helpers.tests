@@ -26,3 +26,7 @@ pub fn pressed(tab: BrowserTab) -> List<Text> {
 }
 
 pub fn finish(tab: BrowserTab) { expect becomes_true(4m, () => tab.is_visible("Haul again")) }
+
+pub fn number_in(tab: BrowserTab, target: Str, name: Str) -> F64 {
+  tab.attribute(css(target), name)?.to_float() else panic("{target} has no {name}")
+}

@@ -1,5 +1,5 @@
-import test_tabs { BrowserTab, css, wait }
-import ./helpers { finish, hold, start_route }
+import test_tabs { css, wait }
+import ./helpers { finish, hold, number_in, start_route }
 import ./rules/calls { Call }
 import ./rules/parade { Parade, clock_time }
 import ./rules/town { Town }
@@ -14,10 +14,6 @@ fn unguided(town: Town) -> Parade {
   }
 
   parade
-}
-
-fn number_in(tab: BrowserTab, target: Str, name: Str) -> F64 {
-  tab.attribute(css(target), name)?.to_float() else panic("{target} has no {name}")
 }
 
 test "an unguided parade ends with each of its scrapes on the map and in the list" {
