@@ -10,10 +10,8 @@ const braking = 4.0
 // The marshal aims to stop this far short, in meters.
 const margin = 1.0
 
-// Where and when the marshal blew the whistle.
-pub data Halt { point: Vector, tick: Int }
-
-pub type Marshal { pub readonly is_halting: Bool = false, pub readonly halts: List<Halt> = [] }
+// `halts` has each place where the whistle was blown.
+pub type Marshal { pub readonly is_halting: Bool = false, pub readonly halts: List<Vector> = [] }
 
 pub fn Marshal.new() -> Marshal { Marshal {} }
 
@@ -24,16 +22,16 @@ fn is_in_danger(cart: Wagon, person: Vector) -> Bool {
 }
 
 // Once the whistle has gone, the brake stays on until the wagon is still and the way is clear.
-pub fn Marshal.look_out(edit self, scene: Cordon, tick: Int) {
+pub fn Marshal.look_out(edit self, scene: Cordon) {
   if scene.people.any(person => is_in_danger(scene.wagon, person)) {
-    @whistle(scene.wagon, tick)
+    @whistle(scene.wagon)
   } else if @is_halting and scene.wagon.speed == 0.0 {
     @is_halting = scene.people.any(person => cordon.is_in_the_way(scene.wagon, person))
   }
 }
 
-pub fn Marshal.whistle(edit self, cart: Wagon, tick: Int) {
-  if not @is_halting { @halts.push(Halt { point: cart.center, tick }) }
+pub fn Marshal.whistle(edit self, cart: Wagon) {
+  if not @is_halting { @halts.push(cart.center) }
   @is_halting = true
 }
 

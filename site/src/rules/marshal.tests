@@ -6,8 +6,8 @@ fn run_toward(person: Vector, speed: F64) -> (Cordon, Marshal) {
   start = Wagon { center: Vector {}, forward: Vector { x: 1.0 }, speed }
   var scene = Cordon(start, [person]) else panic("they start clear")
   var marshal = Marshal()
-  for tick in 0..1_200 {
-    marshal.look_out(scene, tick)
+  for _ in 0..1_200 {
+    marshal.look_out(scene)
     cart = scene.wagon
     rolled = Wagon { ..cart, center: cart.point_at(speed * tick_seconds, 0.0) }
 

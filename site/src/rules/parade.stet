@@ -85,7 +85,7 @@ pub fn Parade.advance(edit self, call: Call, town: Town) {
   }
 
   walk_everyone(edit @cordon, @ropes, @onlookers)
-  @marshal.look_out(@cordon, @ticks)
+  @marshal.look_out(@cordon)
   @move_wagon(town)
   @station = town.street.locate(@wagon().center, @station).0
   if @ticks % ticks_between_tracks == 0 { @trail.push(@wagon().center) }
@@ -120,6 +120,6 @@ fn Parade.move_wagon(edit self, town: Town) {
   if @cordon.move_wagon(moved) {
     for touch in touches { @scrapes.record(touch, @ticks) }
   } else {
-    @marshal.whistle(cart, @ticks)
+    @marshal.whistle(cart)
   }
 }

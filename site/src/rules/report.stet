@@ -52,7 +52,7 @@ pub fn Report.new(parade: Parade, town: Town) -> Report {
     route: town.route,
     seconds: parade.seconds(),
     entries,
-    halts: parade.marshal.halts.map(halt => halt.point),
+    halts: parade.marshal.halts,
     trail: parade.trail + [parade.wagon().center],
   }
 }

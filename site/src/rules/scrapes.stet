@@ -49,8 +49,8 @@ pub data Scrape {
   start: Vector,
   end: Vector,
   speed: F64,
-  first_tick: Int,
-  last_tick: Int,
+  first_tick: Size,
+  last_tick: Size,
 }
 
 pub type Scrapes { pub readonly all: List<Scrape> = [] }
@@ -58,20 +58,20 @@ pub type Scrapes { pub readonly all: List<Scrape> = [] }
 pub fn Scrapes.new() -> Scrapes { Scrapes {} }
 
 // The newest scrape that was still going on in the last half second.
-pub fn Scrapes.ongoing(self, tick: Int) -> Scrape? {
+pub fn Scrapes.ongoing(self, tick: Size) -> Scrape? {
   @all.last_where(scrape => tick - scrape.last_tick <= ticks_per_second / 2)
 }
 
 // A touch is part of an earlier scrape on the same block if it comes within a second of it, or
 // within a meter, as it does when the marshal has stopped the wagon against a wall.
-fn Scrape.goes_on_with(self, touch: Touch, tick: Int) -> Bool {
+fn Scrape.goes_on_with(self, touch: Touch, tick: Size) -> Bool {
   claim if result { @block == touch.block }
 
   is_close = tick - @last_tick <= ticks_per_second or @end.distance_to(touch.point) <= 1.0
   @block == touch.block and is_close
 }
 
-pub fn Scrapes.record(edit self, touch: Touch, tick: Int) {
+pub fn Scrapes.record(edit self, touch: Touch, tick: Size) {
   spec goes_on = any scrape in old @all { scrape.goes_on_with(touch, tick) }
   claim @all.size == old @all.size + if goes_on { 0 } else { 1 }
   claim any scrape in @all { scrape.block == touch.block and scrape.last_tick == tick }
