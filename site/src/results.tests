@@ -23,6 +23,10 @@ test "an unguided parade ends with each of its scrapes on the map and in the lis
   scrapes = expected.scrapes.all
   tab = start_route("Miller's Lane")
   hold(tab, "up", 1s)
+  wait(83.6s)
+  expect tab.texts(css("#time:not(.late)")) == ["1:24"]
+  wait(1s)
+  expect tab.texts(css("#time.late")) == ["1:25"]
   finish(tab)
 
   expect scrapes.size >= 2 and tab.count(css(".scrape-map .scrape")) == scrapes.size
@@ -39,6 +43,10 @@ test "an unguided parade ends with each of its scrapes on the map and in the lis
       (scrape.speed * 3.6).to_fixed(1),
     ]
   }
+
+  track = tab.attribute(css(".scrape-map .track"), "points") else ""
+  driven = expected.trail.map(place => "{place.x.to_fixed(1)},{place.y.to_fixed(1)}")
+  expect track.starts_with(driven[..driven.size / 2].join(" "))
 
   halts = expected.marshal.halts.size
   expect tab.count(css(".scrape-map .halt")) == halts

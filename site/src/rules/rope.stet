@@ -77,6 +77,7 @@ pub fn Rope.haul(self) -> Haul {
   claim result.along == joined.sum(hauler => arms.pull_along(@newest_heard(hauler), @arms[hauler]))
   claim result.across
     == joined.sum(hauler => arms.pull_across(@newest_heard(hauler), @arms[hauler]))
+  claim result.along >= 0
   claim if not @is_taut(0) { result == Haul {} }
 
   @haul_of(0, @taut_gangs())

@@ -40,6 +40,7 @@ pub fn Wagon.right_of(self, point: Vector) -> F64 { @forward.cross(point - @cent
 
 pub fn Wagon.tug_from(self, ropes: [Rope]) -> Tug {
   claim if (every rope in ropes { not rope.is_taut(0) }) { result == Tug {} }
+  claim 0 <= result.ahead <= ropes.sum(rope => rope.haul().along)
 
   var tug = Tug {}
   for rope in ropes {
