@@ -1,5 +1,6 @@
 // A game in which the player guides a festival wagon by calling to the thousand who haul it.
 import widgets/dialog
+import widgets/tooltips { Tooltips }
 import ./game
 import ./gauges { Gauges }
 import ./maps { RouteMap }
@@ -28,6 +29,7 @@ view Page() {
       }
     }
     if game.phase == :paused { <PauseMenu/> }
+    <Tooltips/>
   </main>
 }
 

@@ -28,7 +28,13 @@ view Progress() {
     </dl>
     <div class="buttons">
       <SoundButton/>
-      <button class="ghost icon" aria-label="Pause" title="Pause (Esc)" on.click={game.pause()}>
+      <button
+        class="ghost icon"
+        aria-label="Pause"
+        data-tip="Pause"
+        data-tip-keys="Esc"
+        on.click={game.pause()}
+      >
         <Icon name={icons.pause}/>
       </button>
     </div>

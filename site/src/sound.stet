@@ -27,7 +27,7 @@ pub view SoundButton() {
   <button
     class="ghost icon"
     aria-label="Mute"
-    title="Mute"
+    data-tip="Mute"
     aria-pressed={@muted.value}
     on.click={@muted.set(not @muted.value)}
   >

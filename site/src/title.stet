@@ -62,7 +62,7 @@ view Rosette(ribbon: Ribbon, is_won: Bool) {
   <span
     class="ribbon"
     class.won={is_won}
-    title={if is_won { "Won: {ribbon.title}" } else { "{ribbon.condition}" }}
+    data-tip={if is_won { "Won: {ribbon.title}" } else { "{ribbon.condition}" }}
   >
     <Icon name={icons.award}/>
   </span>

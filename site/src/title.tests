@@ -1,4 +1,4 @@
-import test_tabs { css }
+import test_tabs { css, role, wait }
 import ./helpers { open_game }
 
 with test_tabs
@@ -12,7 +12,9 @@ test "each route shows its own record and ribbons" {
     "Best time 2:01. Fewest scrapes 1.",
     "A long climb, tight turns and the old gate.",
   ]
-  expect tab.attribute(css("button:nth-child(2) .won"), "title") == "Won: Before the bell"
+  tab.hover(css("button:nth-child(2) .won"))
+  wait(1s)
+  expect tab.texts(role(:tooltip)) == ["Won: Before the bell"]
 }
 
 test "records that can't be read don't stop the game" {
