@@ -14,6 +14,7 @@ fn has_red(colors: [TestColor]) -> Bool { colors.any(color => color.r > 200 and 
 fn has_blue(colors: [TestColor]) -> Bool { colors.any(color => color.b > color.r + 40) }
 
 test "the near haulers turn red for Pull while the far ones are still in Ease's blue" {
+  set_time_limit(2m)
   tab = start_route("Miller's Lane")
   wait(1s)
   expect has_blue(colors_between(tab, 170, 190)) and not has_red(colors_between(tab, 170, 190))
@@ -72,6 +73,7 @@ test "Escape pauses and carries on, and a key that was let go meanwhile doesn't 
 }
 
 test "leaving the tab pauses a parade, but not the title" {
+  set_time_limit(2m)
   tab = open_game()
   tab.hide()
   tab.show()

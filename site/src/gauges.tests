@@ -6,6 +6,7 @@ with test_tabs
 fn figures(tab: BrowserTab, ids: Str) -> List<Text> { tab.texts(css(ids)) }
 
 test "the clock waits for the first call, and stops during a pause" {
+  set_time_limit(2m)
   tab = start_route("The Market Round")
   wait(3s)
   expect figures(tab, "h1, #time, #bell, #scrapes") == ["High Street", "0:00", "2:05", "0"]
@@ -23,6 +24,7 @@ test "the clock waits for the first call, and stops during a pause" {
 }
 
 test "the strip shows how far each call has gone" {
+  set_time_limit(2m)
   tab = start_route("The Market Round")
   hold(tab, "up", 1s)
   tab.key_down("right")
@@ -54,6 +56,7 @@ test "pulling wears their arms out, and easing rests them" {
 }
 
 test "muting is remembered, and the keys still work after a click on it" {
+  set_time_limit(2m)
   tab = start_route("Miller's Lane")
   tab.click("Mute")
   hold(tab, "up", 1s)

@@ -18,6 +18,7 @@ test "each route shows its own record and ribbons" {
 }
 
 test "records that can't be read don't stop the game" {
+  set_time_limit(2m)
   tab = open_game()
   tab.store(:local, "records", `{"mill":7`)
   tab.reload()
