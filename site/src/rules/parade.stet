@@ -109,6 +109,11 @@ fn walk_everyone(edit scene: Cordon, ropes: [Rope], watching: [Onlooker]) {
 }
 
 fn Parade.move_wagon(edit self, town: Town) {
+  // The wagon gets the ropes' tug and no other, and none at all while the brake is on.
+  claim before Wagon.rolled(rolling, tug, _) {
+    tug == rolling.tug_from(old @ropes) and not old @marshal.is_halting
+  }
+
   cart = @wagon()
   var moved = if @marshal.is_halting {
     marshal.braked(cart)

@@ -1,11 +1,11 @@
 const pull = Call { effort: :pull }
 
 // A rope that runs east, and is taut apart from one span.
-fn rope_slack_at(slack: Int?) -> Rope {
+fn rope_slack_at(slack: Int?, short_by: F64 = 0.2) -> Rope {
   var knots = List<Knot>(), x = 0.0
   for gang in 0..=gang_count {
     knots.push(Knot { point: Vector { x }, station: x, offset: 0.0 })
-    x += span_length(gang) - if slack == gang { 0.2 } else { 0.0 }
+    x += span_length(gang) - if slack == gang { short_by } else { 0.0 }
   }
 
   Rope(0.0, knots)
@@ -31,6 +31,12 @@ test "haulers beyond a slack span add nothing" {
   var rope = rope_slack_at(slack)
   rope.call_for_ticks(Call { effort: :pull, side: :left }, 250)
   expect rope.haul() == Haul { along: slack * 90_000, across: slack * -100_000 }
+}
+
+test "a span is taut to within 6 cm of its length" {
+  gang = each(0, 1, 24)
+  expect rope_slack_at(gang, short_by: 0.059).taut_gangs() == 25
+  expect rope_slack_at(gang, short_by: 0.061).taut_gangs() == gang
 }
 
 test "winded haulers are weak and pass a call at half speed, until they've rested" {

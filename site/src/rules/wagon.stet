@@ -1,6 +1,6 @@
 // The wagon. It has no steering, so it rolls straight on unless the ropes skid it round.
 import ./quad { Quad }
-import ./rope { Rope }
+import ./rope { Haul, Rope }
 import ./vector { Vector }
 
 pub const ticks_per_second = 60
@@ -39,22 +39,34 @@ pub fn Wagon.ahead_of(self, point: Vector) -> F64 { @forward.dot(point - @center
 pub fn Wagon.right_of(self, point: Vector) -> F64 { @forward.cross(point - @center) }
 
 pub fn Wagon.tug_from(self, ropes: [Rope]) -> Tug {
+  // All that counts of a rope is the haul of its taut part, and the way that it leaves the wagon.
+  claim result.ahead == ropes.sum(rope => @tug_of(rope.haul(), rope.span(0)).ahead)
+  claim result.across == ropes.sum(rope => @tug_of(rope.haul(), rope.span(0)).across)
+
+  // The wagon is never pulled harder than the taut parts are, forward or to either side.
   claim if (every rope in ropes { not rope.is_taut(0) }) { result == Tug {} }
   claim 0 <= result.ahead <= ropes.sum(rope => rope.haul().along)
+  claim result.across <= ropes.sum(rope => rope.haul().across + rope.haul().along)
+  claim result.across >= ropes.sum(rope => rope.haul().across - rope.haul().along)
 
-  var tug = Tug {}
+  var total = Tug {}
   for rope in ropes {
-    haul = rope.haul()
-    direction = rope.span(0).unit()
-    ahead = (100.0 * @forward.dot(direction)).to_int_clamped(0, 100)
-    across = (100.0 * @forward.cross(direction)).to_int_clamped(-100, 100)
-    tug.ahead += haul.along * ahead / 100
-
-    // A rope has to be well off the wagon's line before it does much to turn it.
-    tug.across += haul.across + haul.along * across * (15 + across.abs() / 2) / 10_000
+    tug = @tug_of(rope.haul(), rope.span(0))
+    total.ahead += tug.ahead
+    total.across += tug.across
   }
 
-  tug
+  total
+}
+
+fn Wagon.tug_of(self, haul: Haul, first_span: Vector) -> Tug {
+  direction = first_span.unit()
+  ahead = (100.0 * @forward.dot(direction)).to_int_clamped(0, 100)
+  across = (100.0 * @forward.cross(direction)).to_int_clamped(-100, 100)
+
+  // A rope has to be well off the wagon's line before it does much to turn it.
+  turning = haul.along * across * (15 + across.abs() / 2) / 10_000
+  Tug { ahead: haul.along * ahead / 100, across: haul.across + turning }
 }
 
 // The wagon one tick later.

@@ -1,3 +1,6 @@
+import ./calls { Call, Side }
+import ./rope { Knot, gang_count, hauler_count, span_length }
+
 const parked = Wagon { center: Vector {}, forward: Vector { x: 1.0 } }
 const hardest = Tug { ahead: 10_000_000 }
 
@@ -28,4 +31,51 @@ test "a pull to the right turns it right, and slows it" {
   turned = parked.after(6, Tug { ..hardest, across: 7_000_000 })
   expect turned.forward.y > 0.5 and turned.center.y > 1.0
   expect turned.speed < parked.after(6, hardest).speed
+}
+
+// A straight rope whose haulers have all heard a call. It's taut apart from one span.
+fn rope_toward(direction: Vector, call: Call, slack: Int? = none) -> Rope {
+  var knots = List<Knot>(), station = 0.0
+  for gang in 0..=gang_count {
+    knots.push(Knot { point: direction * station, station, offset: 0.0 })
+    station += span_length(gang) - if slack == gang { 0.2 } else { 0.0 }
+  }
+
+  var line = Rope(0.0, knots)
+  line.give(call)
+  for tick in 0..hauler_count { line.pass_tick(tick) }
+
+  line
+}
+
+// A rested gang that's called to pull aside gives 90,000 along its rope and 100,000 across it.
+test "only the gangs on the wagon's side of a slack span tug it, forward or sideways" {
+  (slack, side) = (each(0, 1, 7, 24), each(Side.left, Side.right))
+  line = rope_toward(parked.forward, Call { effort: :pull, side }, slack)
+  expect parked.tug_from([line])
+    == Tug { ahead: slack * 90_000, across: slack * 100_000 * side.sign }
+}
+
+test "a rope tugs toward the side that it lies on, and never backward" {
+  pull = Call { effort: :pull }
+  right = rope_toward(Vector { x: 1.0, y: 1.0 }.unit(), pull)
+  left = rope_toward(Vector { x: 1.0, y: -1.0 }.unit(), pull, slack: 10)
+
+  // At 45 degrees, 70% of a rope's force goes ahead, and 35% goes to turn the wagon.
+  expect parked.tug_from([right]) == Tug { ahead: 1_750_000, across: 875_000 }
+  expect parked.tug_from([left]) == Tug { ahead: 700_000, across: -350_000 }
+  expect parked.tug_from([left, right]) == Tug { ahead: 2_450_000, across: 525_000 }
+  expect parked.tug_from([rope_toward(-parked.forward, pull)]) == Tug {}
+}
+
+test "a turn dies away once nothing tugs it sideways" {
+  var cart = Wagon { ..parked, speed: 4.0, spin: each(-0.3, 0.3) }
+  tug = each(Tug {}, hardest)
+  for _ in 0..5 * ticks_per_second {
+    next = cart.rolled(tug, false)
+    expect 0.0 < next.spin / cart.spin < 1.0
+    cart = next
+  }
+
+  expect cart.spin.abs() < 0.001
 }
