@@ -78,6 +78,19 @@ pub fn Parade.advance(edit self, call: Call, town: Town) {
   // Only taut ropes pull the wagon.
   claim if (every line in @ropes { not line.is_taut(0) }) { @wagon().speed <= old @wagon().speed }
 
+  // Every touch of a move that's made is in a scrape, and no scrape is ever lost.
+  claim after scrapes.fend_off returned touches {
+    Cordon.move_wagon returned false
+      or every touch in touches { @scrapes.has_touch(touch.block, old @ticks) }
+  }
+
+  claim @scrapes.keeps(old @scrapes)
+
+  // The wagon never gets into a wall in a tick that has no scrape.
+  claim identical(@wagon().center, old @wagon().center)
+    or (any scrape in @scrapes.all { scrape.last_tick == old @ticks })
+    or every block in town.blocks { not scrapes.is_against(@wagon(), block) }
+
   for edit line in @ropes {
     line.give(call)
     line.pass_tick(@ticks)
@@ -123,7 +136,12 @@ fn Parade.move_wagon(edit self, town: Town) {
 
   touches = scrapes.fend_off(edit moved, @station, town)
   if @cordon.move_wagon(moved) {
-    for touch in touches { @scrapes.record(touch, @ticks) }
+    for index, touch in touches {
+      invariant every earlier in 0..index { @scrapes.has_touch(touches[earlier].block, @ticks) }
+      invariant index == 0 or any scrape in @scrapes.all { scrape.last_tick == @ticks }
+
+      @scrapes.record(touch, @ticks)
+    }
   } else {
     @marshal.whistle(cart)
   }

@@ -1,5 +1,6 @@
 import ./calls { Side }
 import ./rope
+import ./routes { Route }
 import ./wagon
 
 const pull = Call { effort: :pull }
@@ -51,6 +52,18 @@ test "a call that's held too long puts the wagon into the houses on that side" {
   parade.hold(Call { effort: :pull, side }, 16, town)
   expect parade.scrapes.all.size > 0
   expect parade.scrapes.all.all(scrape => town.blocks[scrape.block].side == side)
+}
+
+test "two houses that are touched in the same tick each get a scrape" {
+  set_time_limit(2m)
+  town = Town(each(Route.all))
+  var parade = Parade(town), touched = 0
+  while touched < 2 and parade.ticks < 7_200 {
+    parade.advance(Call { effort: :steady, side: :left }, town)
+    touched = parade.scrapes.all.count(scrape => scrape.last_tick == parade.ticks - 1)
+  }
+
+  expect touched == 2
 }
 
 test "a thousand haulers keep their places on the ropes, and onlookers clear the street for them" {

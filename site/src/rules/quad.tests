@@ -27,3 +27,43 @@ test "a line of sight ends at the near side" {
   expect square_at(5.0, 1.5).distance_along(Vector {}, east) is none
   expect square_at(-5.0, 0.0).distance_along(Vector {}, east) is none
 }
+
+type Degrees = Int where 0 <= it < 360
+
+// The plain way to tell whether two outlines meet, if neither could lie wholly inside the other.
+fn edges_cross(first: Quad, second: Quad) -> Bool {
+  for i in 0..4 {
+    for j in 0..4 {
+      (a, b) = (first.corners[i], first.corners[(i + 1) % 4])
+      (c, d) = (second.corners[j], second.corners[(j + 1) % 4])
+      if are_either_side(a, b, c, d) and are_either_side(c, d, a, b) { return true }
+    }
+  }
+
+  false
+}
+
+fn are_either_side(start: Vector, end: Vector, first: Vector, second: Vector) -> Bool {
+  (end - start).cross(first - start) * (end - start).cross(second - start) < 0.0
+}
+
+test "two outlines overlap just when their edges cross, and the way out parts them" (
+  degrees: Degrees,
+) {
+  // It's cut on the slant, like a house at a corner, and is too long to fit inside the wagon.
+  house = Quad {
+    corners: [Vector {}, Vector { x: 9.5 }, Vector { x: 9.5, y: 4.0 }, Vector { x: 3.0, y: 4.0 }],
+  }
+
+  forward = Vector.at_angle(F64(degrees).to_radians())
+  for x in -6..16 {
+    for y in -6..10 {
+      center = Vector { x: F64(x) + 0.37, y: F64(y) + 0.21 }
+      cart = Quad.rectangle(center, forward, 8.0, 5.0)
+      expect (cart.overlap(house) is not none) == edges_cross(cart, house)
+      found = cart.overlap(house) else continue
+      parted = center + found.way_out * (found.depth + 0.001)
+      expect not edges_cross(Quad.rectangle(parted, forward, 8.0, 5.0), house)
+    }
+  }
+}

@@ -1,6 +1,6 @@
 // What happens when the wagon meets a wall, and the record that's kept of it.
 import ./quad { Overlap }
-import ./town { Town }
+import ./town { Block, Town }
 import ./vector { Vector }
 import ./wagon { Wagon, tick_seconds, ticks_per_second }
 
@@ -13,9 +13,18 @@ const grinding_speed = 0.9
 // `block` is a position among the town's blocks.
 pub data Touch { block: Int, point: Vector, speed: F64 }
 
+pub spec fn is_against(cart: Wagon, block: Block) -> Bool {
+  is_far = (block.center - cart.center).length() > widest_reach
+  not is_far and cart.outline().overlap(block.outline) is not none
+}
+
 // Moves the wagon off whatever it has run into, and says what that was.
 pub fn fend_off(edit cart: Wagon, station: F64, town: Town) -> List<Touch> {
   claim cart.speed <= old cart.speed
+  claim result.is_empty() == every block in town.blocks { not is_against(old cart, block) }
+
+  // No wall moves the wagon without a touch to show for it.
+  claim if result.is_empty() { identical(cart, old cart) }
 
   var touches = List<Touch>()
   for index, block in town.blocks {
@@ -71,18 +80,32 @@ fn Scrape.goes_on_with(self, touch: Touch, tick: Size) -> Bool {
   @block == touch.block and is_close
 }
 
+pub spec fn Scrapes.has_touch(self, block: Int, tick: Int) -> Bool {
+  any scrape in @all { scrape.block == block and scrape.last_tick == tick }
+}
+
+// None of the earlier scrapes is lost, or moved to another place or time.
+pub spec fn Scrapes.keeps(self, earlier: Scrapes) -> Bool {
+  @all.size >= earlier.all.size and every index, before in earlier.all {
+    now = @all[index]
+    identical(now, Scrape { ..before, end: now.end, last_tick: now.last_tick })
+  }
+}
+
 pub fn Scrapes.record(edit self, touch: Touch, tick: Size) {
   spec goes_on = any scrape in old @all { scrape.goes_on_with(touch, tick) }
   claim @all.size == old @all.size + if goes_on { 0 } else { 1 }
-  claim any scrape in @all { scrape.block == touch.block and scrape.last_tick == tick }
+  claim @has_touch(touch.block, tick) and @keeps(old self)
 
-  // No scrape is ever lost, or moved to another place or time.
-  claim every index, before in old @all {
-    identical(@all[index], Scrape {
-      ..before,
-      end: @all[index].end,
-      last_tick: @all[index].last_tick,
-    })
+  // One touch doesn't hide another in the same tick.
+  claim every block: Int {
+    if (old self).has_touch(block, tick) { @has_touch(block, tick) }
+  }
+
+  // A new scrape has the place, the time and the speed of its first touch.
+  claim if not goes_on {
+    new = @all[@all.size - 1]
+    identical((new.start, new.first_tick, new.speed), (touch.point, tick, touch.speed))
   }
 
   if @all.find_last_where(scrape => scrape.goes_on_with(touch, tick)) is some(index) {

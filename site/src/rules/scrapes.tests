@@ -1,3 +1,5 @@
+import ./routes { Route }
+
 const north = Vector { y: -1.0 }
 
 fn touch_at(block: Int, x: F64) -> Touch { Touch { block, point: Vector { x }, speed: x } }
@@ -29,4 +31,23 @@ test "a wagon that's driven into the houses is slowed, and put back in the stree
   expect touch.point.distance_to(Vector { x: 10.12, y: -43.14 }) < 0.01
   expect cart.speed < 3.0 and cart.forward.x < 0.28
   expect cart.outline().corners.all(corner => corner.x <= 10.0)
+}
+
+test "a wagon that lies along two houses touches both" {
+  town = Town(:mill)
+  joint = town.blocks[3].outline.corners[0]
+
+  // Its left side is 4 cm into the wall where the two houses meet, and deeper at the front.
+  forward = Vector { x: -0.005, y: -1.0 }.unit()
+  var cart = Wagon { center: joint + Vector { x: 2.46 }, forward, speed: 3.0 }
+  expect fend_off(edit cart, -joint.y, town).map(touch => touch.block) == [3, 4]
+}
+
+test "no block is so large that it could touch the wagon from beyond the search" {
+  half_diagonal = Vector { x: wagon.length, y: wagon.width }.length() / 2.0
+  for block in Town(each(Route.all)).blocks {
+    for corner in block.outline.corners {
+      expect corner.distance_to(block.center) + half_diagonal < widest_reach
+    }
+  }
 }
