@@ -31,3 +31,14 @@ test "the marshal lets the wagon pass someone who is clear of it" {
   (scene, marshal) = run_toward(Vector { x: 20.0, y: each(-3.0, 3.0) }, 5.0)
   expect scene.wagon.center.x > 99.0 and marshal.halts.is_empty()
 }
+
+test "the brake stays on while anyone is in the way, and the next whistle is a new stop" {
+  cart = Wagon { center: Vector { y: 3.0 }, forward: Vector { x: 1.0 } }
+  var marshal = Marshal(), seen = List<(Bool, Int)>()
+  for ahead in [8.0, 4.5, 8.0, 4.5, 13.0, 4.5] {
+    marshal.look_out(Cordon(cart, [cart.point_at(ahead, 0.0)]) else panic("they stand clear"))
+    seen.push((marshal.is_halting, marshal.halts.size))
+  }
+
+  expect seen == [(false, 0), (true, 1), (true, 1), (true, 1), (false, 1), (true, 2)]
+}

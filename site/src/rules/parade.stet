@@ -78,6 +78,20 @@ pub fn Parade.advance(edit self, call: Call, town: Town) {
   // Only taut ropes pull the wagon.
   claim if (every line in @ropes { not line.is_taut(0) }) { @wagon().speed <= old @wagon().speed }
 
+  // The marshal halts a wagon that has been stopped dead, or that has anyone in danger.
+  claim if Cordon.move_wagon returned false { @marshal.is_halting }
+  claim if (any person in @cordon.people { marshal.is_in_danger(old @wagon(), person) }) {
+    @marshal.is_halting
+  }
+
+  // A halt slows the wagon whatever the ropes do. It's counted where it began, and never forgotten.
+  claim if @marshal.is_halting { @wagon().speed < old @wagon().speed or @wagon().speed == 0.0 }
+  claim if not old @marshal.is_halting {
+    @marshal.counts_stop_since(old @marshal, old @wagon().center)
+  }
+
+  claim every index, place in old @marshal.halts { identical(@marshal.halts[index], place) }
+
   // Every touch of a move that's made is in a scrape, and no scrape is ever lost.
   claim after scrapes.fend_off returned touches {
     Cordon.move_wagon returned false

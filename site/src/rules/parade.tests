@@ -98,3 +98,27 @@ test "the marshal stops a wagon that's run at an elder, and lets it go once they
   parade.hold(pull, 3, town)
   expect parade.wagon().speed > 0.2
 }
+
+test "a wagon whose tail swings at someone is stopped dead, and that counts as a marshal's stop" {
+  town = Town(:mill)
+  cart = Wagon { ..Parade(town).wagon(), speed: 0.1, spin: 0.3 }
+
+  // The marshal looks only ahead, and this elder steps aside more slowly than the tail swings.
+  place = cart.point_at(-3.9, -2.901)
+  var parade = with_one_elder(town, cart, place)
+  parade.advance(ease, town)
+  expect parade.wagon() == Wagon { ..cart, speed: 0.0, spin: 0.0 }
+  expect parade.marshal.is_halting and parade.marshal.halts == [cart.center]
+  parade.hold(pull, 4, town)
+  expect parade.wagon().speed > 0.5 and parade.marshal.halts == [cart.center]
+}
+
+fn with_one_elder(town: Town, cart: Wagon, place: Vector) -> Parade {
+  start = Parade(town)
+  people = start.cordon.people[..start.first_onlooker()] + [place]
+  Parade {
+    cordon: Cordon(cart, people) else panic("they start clear"),
+    ropes: start.ropes,
+    onlookers: [Onlooker { station: start_station, idle: place, curb: place, is_elder: true }],
+  }
+}
