@@ -105,6 +105,15 @@ pub fn Parade.advance(edit self, call: Call, town: Town) {
     or (any scrape in @scrapes.all { scrape.last_tick == old @ticks })
     or every block in town.blocks { not scrapes.is_against(@wagon(), block) }
 
+  // The clock stops when the wagon first reaches the finish line.
+  claim @ticks == old @ticks + 1
+  claim @finish_tick
+    == if not old @is_home() and @station >= town.street.finish {
+      some(@ticks)
+    } else {
+      old @finish_tick
+    }
+
   for edit line in @ropes {
     line.give(call)
     line.pass_tick(@ticks)

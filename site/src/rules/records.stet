@@ -18,7 +18,26 @@ pub fn Records.best(self, route: Route) -> Best? {
   }
 }
 
+// A record is no worse than the earlier one or the new parade, and has nothing that neither earned.
+spec fn is_best_of(best: Best, earlier: Best?, report: Report) -> Bool {
+  is_least_of(best.seconds, earlier?.seconds, report.seconds)
+    and is_least_of(best.scrapes, earlier?.scrapes, report.entries.size)
+    and every ribbon: Ribbon {
+      was_won = earlier is some(record) and record.ribbons.has(ribbon)
+      best.ribbons.has(ribbon) == (was_won or report.has_won(ribbon))
+    }
+}
+
+spec fn is_least_of(least: Int, earlier: Int?, latest: Int) -> Bool {
+  (least == latest or earlier == least) and least <= latest and least <= (earlier else latest)
+}
+
 pub fn Records.add(edit self, report: Report) {
+  claim @best(report.route) is some(best) and is_best_of(best, old @best(report.route), report)
+  claim every other: Route {
+    other == report.route or @best(other) == (old self).best(other)
+  }
+
   before = @best(report.route)
     else Best { seconds: report.seconds, scrapes: report.entries.size, ribbons: [] }
   after = Best {

@@ -45,6 +45,15 @@ pub fn Report.new(parade: Parade, town: Town) -> Report {
       and identical(result.entries[index].place, scrape.start)
   }
 
+  // So is every stop, and a ribbon is won just when the parade earned it.
+  claim identical(result.halts, parade.marshal.halts)
+  claim result.route == town.route and result.seconds == parade.seconds()
+  claim result.has_won(:unscratched) == parade.scrapes.all.is_empty()
+  claim result.has_won(:courteous) == parade.marshal.halts.is_empty()
+  claim if parade.finish_tick is some(crossed) {
+    result.has_won(:punctual) == (crossed < town.route.bell_seconds * ticks_per_second)
+  }
+
   var entries = List<Entry>()
   for scrape in parade.scrapes.all { entries.push(entry_for(scrape, entries, town)) }
 
