@@ -79,7 +79,7 @@ pub fn Relay.bands(self) -> List<Band> {
 
 // The newest call known to the voice that a hauler listens to. The first hauler listens to the
 // player.
-spec fn Relay.known_behind(self, hauler: Int) -> Int {
+pub spec fn Relay.known_behind(self, hauler: Int) -> Int {
   require 0 <= hauler < @heard.size
 
   if hauler == 0 { @calls.size - 1 } else { @heard[hauler - 1] }

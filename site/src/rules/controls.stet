@@ -37,6 +37,9 @@ pub fn Held.release(edit self, holder: Holder) { @presses.retain(press => press.
 
 // With nothing held the call is Steady. Of two opposite presses, the later one counts.
 pub fn Held.call(self) -> Call {
+  claim result.effort == (@presses.filter_map(press => press.1.effort).last() else :steady)
+  claim result.side == (@presses.filter_map(press => press.1.side).last() else :straight)
+
   var call = Call { effort: :steady }
   for (_, control) in @presses {
     call = Call { effort: control.effort else call.effort, side: control.side else call.side }

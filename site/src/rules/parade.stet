@@ -75,6 +75,10 @@ pub fn Parade.first_onlooker(self) -> Int { first_hauler(@ropes.size) }
 
 // `call` is what the player is calling during this tick.
 pub fn Parade.advance(edit self, call: Call, town: Town) {
+  // Every rope is given the call, and passes it on by the parade's clock.
+  claim @ropes.size == old @ropes.size and every line in @ropes { line.relay.latest() == call }
+  claim before Rope.pass_tick(_, tick) { tick == old @ticks }
+
   // Only taut ropes pull the wagon.
   claim if (every line in @ropes { not line.is_taut(0) }) { @wagon().speed <= old @wagon().speed }
 

@@ -45,6 +45,23 @@ test "a sideways call moves the near gangs first, and the wagon after them" {
   expect parade.wagon().center.x > 2.0
 }
 
+test "on every rope, a gang moves aside only once the call has nearly reached it" {
+  side = each(Side.left, Side.right)
+  town = Town(:mill)
+  var parade = Parade(town)
+  parade.hold(pull, 5, town)
+  for second in 1..=3 {
+    parade.hold(Call { effort: :pull, side }, 1, town)
+
+    // A call passes six gangs in a second, and the rope drags the next few a little way over.
+    for line in parade.ropes {
+      expect line.relay.reach(2) == 60 * second
+      aside = line.knots.map(knot => (knot.offset - line.lane) * F64(side.sign))
+      expect aside[6 * second - 2] > 0.4 and aside[6 * second + 6].abs() < 0.1
+    }
+  }
+}
+
 test "a call that's held too long puts the wagon into the houses on that side" {
   side = each(Side.left, Side.right)
   town = Town(:mill)

@@ -47,6 +47,19 @@ pub fn Rope.give(edit self, call: Call) { @relay.give(call) }
 
 // Calls move on by one voice, or at half that speed among winded haulers, and arms tire or rest.
 pub fn Rope.pass_tick(edit self, tick: Int) {
+  claim @relay.calls == old @relay.calls
+  claim every hauler in 0..hauler_count {
+    before = (old @relay).heard[hauler]
+    has_news = (old @relay).known_behind(hauler) > before
+    is_slow = (old @arms)[hauler] < arms.winded and tick % 2 != 0
+    @relay.heard[hauler] == before + if has_news and not is_slow { 1 } else { 0 }
+  }
+
+  // Each hauler tires or rests by the newest call that has reached them.
+  claim every hauler in 0..hauler_count {
+    @arms[hauler] == arms.after_tick(@newest_heard(hauler), (old @arms)[hauler])
+  }
+
   @relay.pass_on(@arms.map(left => left >= arms.winded or tick % 2 == 0))
   for hauler in 0..hauler_count {
     @arms[hauler] = arms.after_tick(@relay.call_for(hauler), @arms[hauler])

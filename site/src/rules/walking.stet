@@ -44,6 +44,8 @@ fn hitch(lane: F64, cart: Wagon, near: F64, town: Town) -> Knot {
 
 // Moves every gang by a tick.
 pub fn walk(edit rope: Rope, cart: Wagon, town: Town) {
+  claim identical(rope.relay, old rope.relay) and rope.arms == old rope.arms
+
   is_drawn = drawn_gangs(rope)
   offsets = List.filled_by(gang_count, gang => next_offset(rope, gang, is_drawn[gang], town))
   rope.move_knot(0, hitch(rope.lane, cart, rope.knots[0].station, town))
