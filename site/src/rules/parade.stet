@@ -124,7 +124,7 @@ pub fn Parade.advance(edit self, call: Call, town: Town) {
     walking.walk(edit line, @cordon.wagon, town)
   }
 
-  walk_everyone(edit @cordon, @ropes, @onlookers)
+  walk_everyone(edit @cordon, @ropes, @onlookers, town)
   @marshal.look_out(@cordon)
   @move_wagon(town)
   @station = town.street.locate(@wagon().center, @station).0
@@ -133,12 +133,12 @@ pub fn Parade.advance(edit self, call: Call, town: Town) {
   if @finish_tick is none and @station >= town.street.finish { @finish_tick = @ticks }
 }
 
-fn walk_everyone(edit scene: Cordon, ropes: [Rope], watching: [Onlooker]) {
+fn walk_everyone(edit scene: Cordon, ropes: [Rope], watching: [Onlooker], town: Town) {
   claim identical(scene.wagon, old scene.wagon)
 
   for index, line in ropes {
     for hauler in 0..rope.hauler_count {
-      scene.walk(first_hauler(index) + hauler, line.grip(hauler), hauler_pace)
+      scene.walk(first_hauler(index) + hauler, walking.place_for(line, hauler, town), hauler_pace)
     }
   }
 

@@ -1,4 +1,5 @@
 import ./calls { Side }
+import ./helpers { is_indoors }
 import ./rope
 import ./routes { Route }
 import ./wagon
@@ -96,6 +97,30 @@ test "a thousand haulers keep their places on the ropes, and onlookers clear the
       expect people[1_000..].all(onlooker => onlooker.distance_to(head) > 1.0)
     }
   }
+}
+
+// Each of these parades takes a corner so tightly that a rope's first span cuts across it.
+test "haulers keep out of the house on the inside of a corner" {
+  set_time_limit(2m)
+  right_then_rest = List.filled(15, Call { effort: :pull, side: :right })
+    + List.filled(15, pull)
+    + List.filled(10, ease)
+  always_left = List.filled(1, Call { effort: :steady, side: :left })
+  (route, calls) = each((Route.chapel, right_then_rest), (Route.market, always_left))
+  town = Town(route)
+  var parade = Parade(town), has_cut_corner = false
+  for tick in 0..120 * wagon.ticks_per_second {
+    parade.advance(calls[tick / wagon.ticks_per_second % calls.size], town)
+    for index, line in parade.ropes {
+      for hauler in 0..rope.gang_size {
+        place = parade.cordon.people[first_hauler(index) + hauler]
+        expect not is_indoors(place, town) and place.distance_to(line.grip(hauler)) < 1.5
+        has_cut_corner = has_cut_corner or is_indoors(line.grip(hauler), town)
+      }
+    }
+  }
+
+  expect has_cut_corner
 }
 
 test "the marshal stops a wagon that's run at an elder, and lets it go once they're clear" {

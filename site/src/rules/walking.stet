@@ -1,6 +1,7 @@
 // How the gangs carry a rope through the streets.
 import ./rope { Knot, Rope, gang_count, gang_size, span_length }
 import ./town { Town }
+import ./vector { Vector }
 import ./wagon { Wagon, tick_seconds }
 
 // Where the four ropes lie, in meters to the right of the middle.
@@ -24,6 +25,9 @@ const crush_share = 0.8
 
 // The four ropes leave this much room between the outermost one and a wall.
 const elbow_room = 1.9
+
+// A hauler whose rope comes closer to a wall than this stands off from it.
+const shoulder_room = 0.4
 
 // A slack rope that runs up the street from a wagon.
 pub fn lay_rope(lane: F64, wagon: Wagon, station: F64, town: Town) -> Rope {
@@ -106,4 +110,18 @@ fn next_station(
 
   // The rope doesn't stretch, so a gang that has gone too far is pulled up short.
   station + min(step, length - gap)
+}
+
+// Where a hauler wants to stand. The first span is long enough to cut across the house on the inside
+// of a corner, so its gang has to keep to the street.
+pub fn place_for(rope: Rope, hauler: Int, town: Town) -> Vector {
+  grip = rope.grip(hauler)
+  if hauler >= gang_size { return grip }
+
+  // Stations crowd together on the inside of a bend, so the knot's own is too far off to start from.
+  near = town.street.locate(grip, rope.knots[1].station).0
+  (station, offset) = town.street.locate(grip, near)
+  room = town.room_at(station)
+  allowed = offset.clamp(shoulder_room - room.left, room.right - shoulder_room)
+  grip + town.street.mark_at(station).forward.to_the_right() * (allowed - offset)
 }
