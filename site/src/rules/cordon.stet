@@ -50,6 +50,10 @@ pub data Pace { walking: F64, dodging: F64 }
 // Moves one person by a tick. Getting out of the wagon's way comes before wherever they were going.
 pub fn Cordon.walk(edit self, index: Int, goal: Vector, pace: Pace) {
   claim identical(@wagon, old @wagon) and @people.size == old @people.size
+  claim every other, place in old @people { other == index or identical(@people[other], place) }
+
+  // Nobody walks into the wagon's way.
+  claim is_in_the_way(@wagon, (old @people)[index]) or not is_in_the_way(@wagon, @people[index])
 
   person = @people[index]
   next = if is_in_the_way(@wagon, person) {

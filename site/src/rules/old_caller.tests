@@ -1,4 +1,6 @@
 import random
+import ./cordon { Cordon }
+import ./helpers { depth_indoors }
 import ./routes { Route }
 import ./wagon { ticks_per_second }
 
@@ -43,6 +45,46 @@ fn expect_no_harm(parade: Parade, town: Town) {
   }
 }
 
+// Whoever was beside the wagon, or up to 8 m in front, has gone at least an elder's step aside.
+fn expect_crowd_stepped_clear(before: Cordon, after: Cordon) {
+  (center, forward) = (before.wagon.center, before.wagon.forward)
+  for index, person in before.people {
+    aside = forward.cross(person - center).abs()
+    if aside < 3.79 and -5.29 < forward.dot(person - center) < 11.99 {
+      expect forward.cross(after.people[index] - center).abs() > aside + 0.011
+    }
+  }
+}
+
+// Only onlookers go indoors, and they come out again once the wagon has gone by.
+fn expect_few_indoors(parade: Parade, town: Town) {
+  for index, person in parade.cordon.people {
+    depth = depth_indoors(person, town)
+    if depth > 0.0 {
+      expect index >= parade.first_onlooker()
+      expect depth < 4.5 and person.distance_to(parade.wagon().center) < 15.0
+    }
+  }
+}
+
+// A scrape begins where the wagon meets the block that it names.
+fn expect_scrapes_in_place(parade: Parade, town: Town) {
+  for scrape in parade.scrapes.all {
+    if scrape.first_tick == parade.ticks - 1 {
+      expect town.blocks[scrape.block].outline.clearance(scrape.start).abs() < 0.2
+      expect parade.wagon().outline().clearance(scrape.start).abs() < 0.2
+    }
+  }
+}
+
+fn advance_watched(edit parade: Parade, call: Call, town: Town) {
+  before = copy parade.cordon
+  parade.advance(call, town)
+  expect_crowd_stepped_clear(before, parade.cordon)
+  expect_scrapes_in_place(parade, town)
+  if parade.ticks % 60 == 0 { expect_few_indoors(parade, town) }
+}
+
 test "wild calling harms nobody, and never gets the wagon stuck for good" {
   set_time_limit(4m)
   town = Town(each(Route.all))
@@ -51,7 +93,7 @@ test "wild calling harms nobody, and never gets the wagon stuck for good" {
     effort = [Effort.ease, Effort.steady, Effort.pull, Effort.pull][rng.below(4)]
     call = Call { effort, side: Side.all[rng.below(3)] }
     for tick in 0..rng.between(1, 600) {
-      if not parade.is_home() { parade.advance(call, town) }
+      if not parade.is_home() { advance_watched(edit parade, call, town) }
       if tick % 10 == 0 { expect_no_harm(parade, town) }
     }
   }
