@@ -17,6 +17,9 @@ pub fn next_call(parade: Parade, town: Town) -> Call {
 fn choose_effort(parade: Parade, town: Town, latest: Effort) -> Effort {
   left = parade.ropes[0].arms[0]
   if left < 3_500 or (latest == :ease and left < 9_000) { return :ease }
+
+  // The nearest hauler can be rested before Ease has even reached the far end of a winded rope.
+  if latest == :ease and parade.arms_percent() < 45 { return :ease }
   is_laboring = town.leg_at(parade.station + 8.0).is_uphill or parade.wagon().speed < 1.5
   is_keen = left > if latest == :pull { arms.tiring - 1_000 } else { arms.tiring }
   if is_laboring or (is_keen and parade.wagon().speed < 4.2) { :pull } else { :steady }

@@ -85,10 +85,8 @@ fn advance_watched(edit parade: Parade, call: Call, town: Town) {
   if parade.ticks % 60 == 0 { expect_few_indoors(parade, town) }
 }
 
-test "wild calling harms nobody, and never gets the wagon stuck for good" {
-  set_time_limit(4m)
-  town = Town(each(Route.all))
-  var parade = Parade(town), rng = random.new(each(0..3))
+fn after_wild_calling(town: Town, seed: Int) -> Parade {
+  var parade = Parade(town), rng = random.new(seed)
   for _ in 0..24 {
     effort = [Effort.ease, Effort.steady, Effort.pull, Effort.pull][rng.below(4)]
     call = Call { effort, side: Side.all[rng.below(3)] }
@@ -98,6 +96,22 @@ test "wild calling harms nobody, and never gets the wagon stuck for good" {
     }
   }
 
+  parade
+}
+
+test "wild calling harms nobody, and never gets the wagon stuck for good" {
+  set_time_limit(4m)
+  town = Town(each(Route.all))
+  var parade = after_wild_calling(town, each(0..3))
+  drive_home(edit parade, town)
+  expect parade.is_home()
+}
+
+test "a crowd that's spent at the foot of the hill can be rested and got home" {
+  set_time_limit(2m)
+  town = Town(:chapel)
+  var parade = after_wild_calling(town, 18)
+  expect parade.arms_percent() < 10 and parade.station < 100.0
   drive_home(edit parade, town)
   expect parade.is_home()
 }
