@@ -49,7 +49,13 @@ test "an unguided parade ends with each of its scrapes on the map and in the lis
   expect track.starts_with(driven[..driven.size / 2].join(" "))
 
   halts = expected.marshal.halts.size
-  expect tab.count(css(".scrape-map .halt")) == halts
+  expect halts >= 2 and tab.count(css(".scrape-map .halt")) == halts
+  for index, halt in expected.marshal.halts {
+    square = ".scrape-map rect:nth-of-type({index + 1}).halt"
+    expect (number_in(tab, square, "x") + 2.5).is_near(halt.x, 0.05)
+    expect (number_in(tab, square, "y") + 2.5).is_near(halt.y, 0.05)
+  }
+
   expect tab.texts(css(".ribbons strong")) == [
     "{scrapes.size} scrapes",
     "{clock_time(expected.ticks / 60)} of 1:25",
