@@ -112,13 +112,14 @@ fn next_station(
   station + min(step, length - gap)
 }
 
-// Where a hauler wants to stand. The first span is long enough to cut across the house on the inside
-// of a corner, so its gang has to keep to the street.
+// Where a hauler wants to stand. The first span is long enough to cut across the house on the
+// inside of a corner, so its gang has to keep to the street.
 pub fn place_for(rope: Rope, hauler: Int, town: Town) -> Vector {
   grip = rope.grip(hauler)
   if hauler >= gang_size { return grip }
 
-  // Stations crowd together on the inside of a bend, so the knot's own is too far off to start from.
+  // Stations crowd together on the inside of a bend, so the knot's own is too far off to start
+  // from.
   near = town.street.locate(grip, rope.knots[1].station).0
   (station, offset) = town.street.locate(grip, near)
   room = town.room_at(station)
