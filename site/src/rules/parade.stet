@@ -104,8 +104,8 @@ pub fn Parade.advance(edit self, call: Call, town: Town) {
 
   claim @scrapes.keeps(old @scrapes)
 
-  // The wagon never gets into a wall in a tick that has no scrape.
-  claim identical(@wagon().center, old @wagon().center)
+  // The wagon never rolls or turns into a wall in a tick that has no scrape.
+  claim identical(@wagon(), Wagon { ..old @wagon(), speed: 0.0, spin: 0.0 })
     or (any scrape in @scrapes.all { scrape.last_tick == old @ticks })
     or every block in town.blocks { not scrapes.is_against(@wagon(), block) }
 

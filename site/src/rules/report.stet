@@ -51,7 +51,8 @@ pub fn Report.new(parade: Parade, town: Town) -> Report {
   claim result.has_won(:unscratched) == parade.scrapes.all.is_empty()
   claim result.has_won(:courteous) == parade.marshal.halts.is_empty()
   claim if parade.finish_tick is some(crossed) {
-    result.has_won(:punctual) == (crossed < town.route.bell_seconds * ticks_per_second)
+    result.seconds == crossed / ticks_per_second
+      and result.has_won(:punctual) == (crossed < town.route.bell_seconds * ticks_per_second)
   }
 
   var entries = List<Entry>()
