@@ -72,6 +72,18 @@ test "a call that's held too long puts the wagon into the houses on that side" {
   expect parade.scrapes.all.all(scrape => town.blocks[scrape.block].side == side)
 }
 
+test "a turn that's held for a minute doesn't spin the wagon round to face the start" {
+  set_time_limit(2m)
+  town = Town(:mill)
+  var parade = Parade(town)
+  for _ in 0..60 {
+    parade.hold(Call { effort: :pull, side: :right }, 1, town)
+
+    // Miller's Lane runs north.
+    expect parade.wagon().forward.y < 0.0
+  }
+}
+
 test "two houses that are touched in the same tick each get a scrape" {
   set_time_limit(2m)
   town = Town(each(Route.all))
