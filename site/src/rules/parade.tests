@@ -1,4 +1,4 @@
-import ./calls { Side }
+import ./calls { Effort, Side }
 import ./helpers { is_indoors }
 import ./rope
 import ./routes { Route }
@@ -73,14 +73,13 @@ test "a call that's held too long puts the wagon into the houses on that side" {
 }
 
 test "a turn that's held for a minute doesn't spin the wagon round to face the start" {
-  set_time_limit(2m)
-  town = Town(:mill)
+  set_time_limit(3m)
+  town = Town(each(Route.all))
+  call = Call { effort: each(Effort.steady, Effort.pull), side: each(Side.left, Side.right) }
   var parade = Parade(town)
   for _ in 0..60 {
-    parade.hold(Call { effort: :pull, side: :right }, 1, town)
-
-    // Miller's Lane runs north.
-    expect parade.wagon().forward.y < 0.0
+    parade.hold(call, 1, town)
+    expect parade.wagon().forward.dot(town.street.mark_at(parade.station).forward) > 0.0
   }
 }
 

@@ -60,6 +60,12 @@ pub fn Wagon.tug_from(self, ropes: [Rope]) -> Tug {
 }
 
 fn Wagon.tug_of(self, haul: Haul, first_span: Vector) -> Tug {
+  // A rope can't push. One that lies beside the wagon or behind it only turns it toward itself.
+  claim if haul.along >= 0 and @forward.dot(first_span.unit()) <= 0.0 {
+    side = @forward.cross(first_span.unit())
+    result.ahead == 0 and if side >= 0.0 { result.across >= 0 } else { result.across <= 0 }
+  }
+
   direction = first_span.unit()
   ahead = (100.0 * @forward.dot(direction)).to_int_clamped(0, 100)
   across = (100.0 * @forward.cross(direction)).to_int_clamped(-100, 100)
