@@ -46,8 +46,8 @@ pub fn Wagon.tug_from(self, ropes: [Rope]) -> Tug {
   // The wagon is never pulled harder than the taut parts are, forward or to either side.
   claim if (every rope in ropes { not rope.is_taut(0) }) { result == Tug {} }
   claim 0 <= result.ahead <= ropes.sum(rope => rope.haul().along)
-  claim result.across <= ropes.sum(rope => rope.haul().across + rope.haul().along)
-  claim result.across >= ropes.sum(rope => rope.haul().across - rope.haul().along)
+  claim result.across <= ropes.sum(rope => max(rope.haul().across, 0) + rope.haul().along)
+  claim result.across >= ropes.sum(rope => min(rope.haul().across, 0) - rope.haul().along)
 
   var total = Tug {}
   for rope in ropes {
@@ -72,7 +72,10 @@ fn Wagon.tug_of(self, haul: Haul, first_span: Vector) -> Tug {
 
   // A rope has to be well off the wagon's line before it does much to turn it.
   turning = haul.along * across * (15 + across.abs() / 2) / 10_000
-  Tug { ahead: haul.along * ahead / 100, across: haul.across + turning }
+
+  // Leaning to one side does less once the rope is 60 degrees off that line, and nothing from 90.
+  leaning = haul.across * min(2 * ahead, 100) / 100
+  Tug { ahead: haul.along * ahead / 100, across: leaning + turning }
 }
 
 // The wagon one tick later.

@@ -68,6 +68,18 @@ test "a rope tugs toward the side that it lies on, and never backward" {
   expect parked.tug_from([rope_toward(-parked.forward, pull)]) == Tug {}
 }
 
+// The whole rope gives 2,250,000 along itself and 2,500,000 across.
+test "leaning away from a rope's own side counts in full up to 60 degrees, and not at all from 90" {
+  (direction, across) = each(
+    (Vector { x: 0.505, y: 0.863 }, -2_500_000 + 1_122_300),
+    (Vector { x: 0.255, y: 0.967 }, -1_250_000 + 1_360_800),
+    (Vector { x: -0.105, y: 0.994 }, 1_425_600),
+  )
+
+  line = rope_toward(direction.unit(), Call { effort: :pull, side: :left })
+  expect parked.tug_from([line]).across == across
+}
+
 test "a turn dies away once nothing tugs it sideways" {
   var cart = Wagon { ..parked, speed: 4.0, spin: each(-0.3, 0.3) }
   tug = each(Tug {}, hardest)
