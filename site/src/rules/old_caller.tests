@@ -1,6 +1,8 @@
 import random
 import ./cordon { Cordon }
 import ./helpers { depth_indoors }
+import ./parade { first_hauler }
+import ./rope
 import ./routes { Route }
 import ./wagon { ticks_per_second }
 
@@ -114,4 +116,27 @@ test "a crowd that's spent at the foot of the hill can be rested and got home" {
   expect parade.arms_percent() < 10 and parade.station < 100.0
   drive_home(edit parade, town)
   expect parade.is_home()
+}
+
+fn hold_near_corner(edit parade: Parade, call: Call, seconds: Int, town: Town) {
+  for _ in 0..seconds * ticks_per_second {
+    parade.advance(call, town)
+
+    // Only the first gangs can be near the wagon.
+    for index in 0..parade.ropes.size {
+      first = first_hauler(index)
+      for place in parade.cordon.people[first..first + rope.gang_size] {
+        expect depth_indoors(place, town) == 0.0
+      }
+    }
+  }
+}
+
+test "haulers keep to the street when the wagon coasts up to them at a corner" {
+  town = Town(:market)
+  var parade = Parade(town)
+  for _ in 0..17 * ticks_per_second { parade.advance(next_call(parade, town), town) }
+
+  hold_near_corner(edit parade, Call { effort: :pull, side: :left }, 2, town)
+  hold_near_corner(edit parade, Call { effort: :ease }, 9, town)
 }
