@@ -140,3 +140,19 @@ test "haulers keep to the street when the wagon coasts up to them at a corner" {
   hold_near_corner(edit parade, Call { effort: :pull, side: :left }, 2, town)
   hold_near_corner(edit parade, Call { effort: :ease }, 9, town)
 }
+
+test "haulers keep to the street at every corner, however early it's cut and eased into" {
+  set_time_limit(4m)
+  town = Town(each(Route.all))
+  var parade = Parade(town)
+  for bend in town.street.bends {
+    inward = if bend.turn < 0.0 { Side.left } else { Side.right }
+    while parade.station < bend.station - 15.0 {
+      for _ in 0..ticks_per_second { parade.advance(next_call(parade, town), town) }
+      if parade.station < bend.station - 45.0 { continue }
+      var trial = copy parade
+      hold_near_corner(edit trial, Call { effort: :pull, side: inward }, 2, town)
+      hold_near_corner(edit trial, Call { effort: :ease }, 9, town)
+    }
+  }
+}
