@@ -23,6 +23,9 @@ const straightening = 16.0
 const slack_share = 0.92
 const crush_share = 0.8
 
+// The first gang hurries on sooner, since at a corner there's no room to step aside for the wagon.
+const first_crush_share = 0.88
+
 // The four ropes leave this much room between the outermost one and a wall.
 const elbow_room = 1.9
 
@@ -103,7 +106,7 @@ fn next_station(
 ) -> F64 {
   length = span_length(gang)
   gap = behind.point.distance_to(town.street.point_at(station, offset))
-  is_hurried = is_drawn or (gang > 0 and gap < length * crush_share)
+  is_hurried = is_drawn or gap < length * if gang == 0 { first_crush_share } else { crush_share }
   pace = if is_hurried { running_pace } else { strolling_pace }
   wanted = if is_drawn { length } else { length * slack_share }
   step = (wanted - gap).clamp(-backing_pace * tick_seconds, pace * tick_seconds)
