@@ -1,10 +1,13 @@
-import test_tabs { css, wait }
-import ./helpers { finish, hold, number_in, start_route }
+import test_tabs { BrowserTab, css, role, wait }
+import ./helpers { finish, hold, number_in, open_game, start_route }
 import ./rules/calls { Call }
+import ./rules/old_caller
 import ./rules/parade { Parade, clock_time }
 import ./rules/town { Town }
 
 with test_tabs
+
+const swerve = Call { effort: :pull, side: :left }
 
 // The same parade as the page runs for a second of Pull and then no keys, worked out with no page.
 fn unguided(town: Town) -> Parade {
@@ -70,4 +73,62 @@ test "an unguided parade ends with each of its scrapes on the map and in the lis
   tab.reload()
   record = "Best time {clock_time(expected.ticks / 60)}. Fewest scrapes {scrapes.size}."
   expect tab.texts(css("nav small"))[0] == record
+}
+
+fn keys_for(call: Call) -> List<Text> {
+  effort: List<Text> = match call.effort {
+    :pull => ["up"]
+    :steady => []
+    :ease => ["down"]
+  }
+
+  if call.side == :straight { effort } else { effort + [call.side.name] }
+}
+
+// Plays Miller's Lane as the old caller would, until a late swerve at the crowd beyond the finish.
+// Returns the same parade, worked out with no page, just after it has crossed the line.
+fn swerve_home(tab: BrowserTab) -> Parade {
+  town = Town(:mill)
+  var parade = Parade(town), held = List<Text>()
+  tab.set_frame_rate(4)
+  tab.click("Miller's Lane")
+  wait(1s)
+  while not parade.is_home() {
+    call = if parade.ticks < 70 * 60 { old_caller.next_call(parade, town) } else { swerve }
+    keys = keys_for(call)
+    for key in held.filter(key => not keys.has(key)) { tab.key_up(key) }
+    for key in keys.filter(key => not held.has(key)) { tab.key_down(key) }
+
+    held = keys
+    wait(0.5s)
+    for _ in 0..30 { parade.advance(call, town) }
+  }
+
+  expect tab.texts(role(:status)) == ["Harvest home!"]
+  expect parade.scrapes.all.is_empty() and parade.marshal.halts.is_empty()
+  parade
+}
+
+test "a marshal's stop beyond the finish line costs no ribbon" {
+  set_time_limit(5m)
+  tab = open_game(500, 320)
+  var parade = swerve_home(tab)
+  town = Town(:mill)
+  for _ in 0..90 { parade.advance(swerve, town) }
+
+  expect parade.marshal.halts.size == 1
+  finish(tab)
+  expect tab.texts(css(".ribbons .won strong"))
+    == ["0 scrapes", "{clock_time(parade.seconds())} of 1:25", "0 stops"]
+}
+
+test "a parade that's left as soon as it's home keeps its record" {
+  set_time_limit(5m)
+  tab = open_game(500, 320)
+  parade = swerve_home(tab)
+  tab.press("escape")
+  tab.click("Choose a route")
+  expect tab.texts(css("nav small"))[0]
+    == "Best time {clock_time(parade.seconds())}. Fewest scrapes 0."
+  expect tab.count(css("nav .won")) == 3
 }

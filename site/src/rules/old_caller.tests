@@ -156,3 +156,20 @@ test "haulers keep to the street at every corner, however early it's cut and eas
     }
   }
 }
+
+test "a wagon that gets home unscratched stays so, though it's swerving at the last house" {
+  set_time_limit(2m)
+  town = Town(:chapel)
+  swerve = Call { effort: :pull, side: :right }
+  var parade = Parade(town)
+  for _ in 0..123 * ticks_per_second { parade.advance(next_call(parade, town), town) }
+  for _ in 0..6 * ticks_per_second { parade.advance(swerve, town) }
+  while not parade.is_home() { parade.advance(Call { effort: :ease }, town) }
+
+  expect parade.scrapes.all.is_empty()
+  for _ in 0..2 * ticks_per_second {
+    parade.advance(Call { effort: :ease }, town)
+    expect parade.scrapes.all.size == 0
+    expect_no_harm(parade, town)
+  }
+}
