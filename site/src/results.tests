@@ -1,8 +1,11 @@
+import json
 import test_tabs { BrowserTab, css, role, wait }
 import ./helpers { finish, hold, number_in, open_game, start_route }
 import ./rules/calls { Call }
 import ./rules/old_caller
 import ./rules/parade { Parade, clock_time }
+import ./rules/records { Best, Records }
+import ./rules/report { Ribbon }
 import ./rules/town { Town }
 
 with test_tabs
@@ -126,6 +129,10 @@ test "a parade that's left as soon as it's home keeps its record" {
   set_time_limit(5m)
   tab = open_game(500, 320)
   parade = swerve_home(tab)
+
+  // It's already saved, so no way of leaving can lose it.
+  saved = json.decode<Records>(tab.stored(:local, "records") else "\{}")
+  expect saved.mill == Best { seconds: parade.seconds(), scrapes: 0, ribbons: Ribbon.all }
   tab.press("escape")
   tab.click("Choose a route")
   expect tab.texts(css("nav small"))[0]

@@ -104,6 +104,9 @@ pub fn Parade.advance(edit self, call: Call, town: Town) {
 
   claim @scrapes.keeps(old @scrapes)
 
+  // Once it's home the wagon scrapes nothing more, so a map that's made at the line has them all.
+  claim if old @is_home() { identical(@scrapes, old @scrapes) }
+
   // The wagon never rolls or turns into a wall in a tick that has no scrape.
   claim identical(@wagon(), Wagon { ..old @wagon(), speed: 0.0, spin: 0.0 })
     or (any scrape in @scrapes.all { scrape.last_tick == old @ticks })

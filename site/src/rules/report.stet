@@ -38,6 +38,9 @@ pub data Report {
 }
 
 pub fn Report.new(parade: Parade, town: Town) -> Report {
+  // A parade is judged as it crosses the finish line, and at no other time.
+  proved require parade.finish_tick == parade.ticks
+
   // Every scrape is there, numbered in order, and at the place where it happened.
   claim result.entries.size == parade.scrapes.all.size
   claim every index, scrape in parade.scrapes.all {

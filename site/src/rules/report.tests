@@ -1,4 +1,5 @@
 import ./calls { Call }
+import ./old_caller
 
 fn report_of(seconds: Int, halts: Size) -> Report {
   Report { route: :mill, seconds, entries: [], halts: List.filled(halts, Vector {}), trail: [] }
@@ -17,6 +18,7 @@ test "a wagon that's dragged along the left wall has a pin for each house, and n
   town = Town(:mill)
   var parade = Parade(town)
   while parade.station < 90.0 { parade.advance(Call { effort: :steady, side: :left }, town) }
+  while not parade.is_home() { parade.advance(old_caller.next_call(parade, town), town) }
 
   report = Report(parade, town)
   expect report.entries.size >= 6 and not report.has_won(:unscratched)
