@@ -22,6 +22,9 @@ pub var town = Town(:mill)
 pub var current = Parade(@town)
 pub var held = Held()
 
+// The report waits here while the wagon rolls on.
+var report_at_line: Report? = none
+
 live saved = storage.slot("records", Records {})
 pub live best_so_far = @saved.value
 
@@ -93,9 +96,16 @@ fn tick_behind_title() {
 fn tick() {
   if @current.ticks == 0 and @held.is_empty() { return }
   @current.advance(@held.call(), @town)
-  if @current.finish_tick is some(crossed) and @current.ticks >= crossed + closing_ticks {
-    outcome = Report(@current, @town)
+  if @current.is_home() { wind_up(@current) }
+}
+
+// The record is saved at the line, since the player may leave before the map is shown.
+fn wind_up(parade: Parade) {
+  if parade.finish_tick == parade.ticks {
+    outcome = Report(parade, @town)
     @saved.change(it => it.add(outcome))
-    @phase = :finished(outcome)
+    @report_at_line = outcome
+  } else if parade.finish_tick == parade.ticks - closing_ticks {
+    @phase = :finished(@report_at_line.take() else panic("a parade that's home has been judged"))
   }
 }

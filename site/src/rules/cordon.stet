@@ -40,9 +40,11 @@ pub fn Cordon.move_wagon(edit self, moved: Wagon) -> Bool {
   claim identical(@people, old @people)
 
   is_safe = @people.all(person => is_clear(moved, person))
-  @wagon = if is_safe { moved } else { Wagon { ..@wagon, speed: 0.0, spin: 0.0 } }
+  if is_safe { @wagon = moved } else { @stop_wagon() }
   is_safe
 }
+
+pub fn Cordon.stop_wagon(edit self) { @wagon = Wagon { ..@wagon, speed: 0.0, spin: 0.0 } }
 
 // How fast someone goes where they want to, and how fast they get out of the way.
 pub data Pace { walking: F64, dodging: F64 }

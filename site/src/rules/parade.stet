@@ -98,7 +98,8 @@ pub fn Parade.advance(edit self, call: Call, town: Town) {
 
   // Every touch of a move that's made is in a scrape, and no scrape is ever lost.
   claim after scrapes.fend_off returned touches {
-    Cordon.move_wagon returned false
+    old @is_home()
+      or Cordon.move_wagon returned false
       or every touch in touches { @scrapes.has_touch(touch.block, old @ticks) }
   }
 
@@ -165,7 +166,9 @@ fn Parade.move_wagon(edit self, town: Town) {
   }
 
   touches = scrapes.fend_off(edit moved, @station, town)
-  if @cordon.move_wagon(moved) {
+  if @is_home() and not touches.is_empty() {
+    @cordon.stop_wagon()
+  } else if @cordon.move_wagon(moved) {
     for index, touch in touches {
       invariant every earlier in 0..index { @scrapes.has_touch(touches[earlier].block, @ticks) }
       invariant index == 0 or any scrape in @scrapes.all { scrape.last_tick == @ticks }

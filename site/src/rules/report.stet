@@ -13,7 +13,7 @@ pub const pin_size = 13.0
 pub table Ribbon | title: Str        | condition: Str {
   unscratched    | "Not a scratch"   | "Get home with no scrapes"
   punctual       | "Before the bell" | "Get home before the town bell rings"
-  courteous      | "No whistle"      | "Never make the marshal stop you"
+  courteous      | "No whistle"      | "Get home with no marshal's stop"
 }
 
 pub Ribbon is Json
