@@ -72,6 +72,14 @@ test "Escape pauses and carries on, and a key that was let go meanwhile doesn't 
   expect pressed(tab) == ["Left"]
 }
 
+test "Escape that's held until it repeats leaves the parade paused" {
+  tab = start_route("Miller's Lane")
+  tab.key_down("escape")
+  tab.key_repeat("escape")
+  tab.key_up("escape")
+  expect tab.is_visible("The parade is waiting")
+}
+
 test "leaving the tab pauses a parade, but not the title" {
   set_time_limit(2m)
   tab = open_game()
