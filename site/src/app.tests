@@ -72,12 +72,23 @@ test "Escape pauses and carries on, and a key that was let go meanwhile doesn't 
   expect pressed(tab) == ["Left"]
 }
 
-test "Escape that's held until it repeats leaves the parade paused" {
+test "one press of a key pauses, however long it's held, and the next press carries on" {
+  set_time_limit(2m)
+  key = each("space", "enter", "escape")
   tab = start_route("Miller's Lane")
-  tab.key_down("escape")
-  tab.key_repeat("escape")
-  tab.key_up("escape")
+  if key != "escape" { tab.focus("Pause") }
+  tab.key_down(key)
+  for _ in 0..3 {
+    tab.key_repeat(key)
+
+    // Space presses a button only as it comes up.
+    expect tab.is_visible("The parade is waiting") == (key != "space")
+  }
+
+  tab.key_up(key)
   expect tab.is_visible("The parade is waiting")
+  tab.press(key)
+  expect not tab.is_visible("The parade is waiting")
 }
 
 test "leaving the tab pauses a parade, but not the title" {
