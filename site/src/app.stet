@@ -47,8 +47,14 @@ fn hear_key(event: KeyEvent) {
   }
 }
 
+// The Escape that opened this may still be down, and its repeats mustn't close it.
 view PauseMenu() {
-  <dialog.Dialog class="pause" aria-label="Paused" on.close={game.resume()}>
+  <dialog.Dialog
+    class="pause"
+    aria-label="Paused"
+    on.close={game.resume()}
+    on.keydown.escape={if event.repeat { event.prevent_default() }}
+  >
     <h2>"The parade is waiting"</h2>
     <div class="stack">
       <button class="primary" autofocus on.click={game.resume()}>"Carry on"</button>
