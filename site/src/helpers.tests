@@ -1,4 +1,4 @@
-import test_tabs { BrowserTab, becomes_true, css, open_blank_tab, wait }
+import test_tabs { BrowserTab, becomes_true, css, open_blank_tab, role, wait }
 
 // A small window and a low frame rate keep a test quick, and the parade runs just the same.
 pub fn open_game(width: Int = 800, height: Int = 500) -> BrowserTab {
@@ -29,4 +29,16 @@ pub fn finish(tab: BrowserTab) { expect becomes_true(4m, () => tab.is_visible("H
 
 pub fn number_in(tab: BrowserTab, target: Str, name: Str) -> F64 {
   tab.attribute(css(target), name)?.to_float() else panic("{target} has no {name}")
+}
+
+// The tooltips that someone sees on going all round the screen with Tab.
+pub fn tips_by_keyboard(tab: BrowserTab) -> Set<Text> {
+  var seen = Set<Text>()
+  for _ in 0..20 {
+    tab.press("tab")
+    wait(0.4s)
+    for tip in tab.texts(role(:tooltip)) { seen.add(tip) }
+  }
+
+  seen
 }

@@ -1,5 +1,6 @@
 import test_tabs { css, role, wait }
-import ./helpers { open_game }
+import ./helpers { open_game, tips_by_keyboard }
+import ./rules/report { Ribbon }
 
 with test_tabs
 
@@ -24,4 +25,10 @@ test "records that can't be read don't stop the game" {
   tab.reload()
   tab.click("Miller's Lane")
   expect tab.is_visible("Hold ↑ Pull to set off.")
+}
+
+test "the keyboard can find out what each ribbon is for" {
+  set_time_limit(2m)
+  seen = tips_by_keyboard(open_game())
+  for ribbon in Ribbon.all { expect seen.has(ribbon.condition) }
 }
