@@ -42,3 +42,11 @@ pub fn tips_by_keyboard(tab: BrowserTab) -> Set<Text> {
 
   seen
 }
+
+// A rosette that's been won is left out, since its color and its place say all that its tip does.
+pub fn expect_every_tip_by_keyboard(tab: BrowserTab) {
+  var reached = 0
+  for tip in tips_by_keyboard(tab) { reached += tab.count(css("[data-tip=\"{tip}\"]")) }
+
+  expect reached == tab.count(css("[data-tip]:not(.ribbon.won)"))
+}

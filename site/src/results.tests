@@ -1,6 +1,6 @@
 import json
 import test_tabs { BrowserTab, css, role, wait }
-import ./helpers { finish, hold, number_in, open_game, start_route }
+import ./helpers { expect_every_tip_by_keyboard, finish, hold, number_in, open_game, start_route }
 import ./rules/calls { Call }
 import ./rules/old_caller
 import ./rules/parade { Parade, clock_time }
@@ -68,6 +68,7 @@ test "an unguided parade ends with each of its scrapes on the map and in the lis
     halts.with_noun("stop", "stops"),
   ]
   expect tab.is_visible("Missed: Not a scratch") and tab.is_visible("Missed: Before the bell")
+  expect_every_tip_by_keyboard(tab)
 
   tab.click("On to The Market Round")
   wait(1s)

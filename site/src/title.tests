@@ -1,5 +1,5 @@
 import test_tabs { css, role, wait }
-import ./helpers { open_game, tips_by_keyboard }
+import ./helpers { expect_every_tip_by_keyboard, open_game, tips_by_keyboard }
 import ./rules/report { Ribbon }
 
 with test_tabs
@@ -31,4 +31,9 @@ test "the keyboard can find out what each ribbon is for" {
   set_time_limit(2m)
   seen = tips_by_keyboard(open_game())
   for ribbon in Ribbon.all { expect seen.has(ribbon.condition) }
+}
+
+test "the keyboard reaches every tooltip on the title" {
+  set_time_limit(2m)
+  expect_every_tip_by_keyboard(open_game())
 }
