@@ -43,7 +43,7 @@ fn figure_for(report: Report, ribbon: Ribbon) -> Text {
 }
 
 view RibbonCard(report: Report, ribbon: Ribbon) {
-  <li class.won={report.has_won(ribbon)} data-tip={ribbon.condition}>
+  <li class.won={report.has_won(ribbon)} tabindex="0" data-tip={ribbon.condition}>
     <Icon name={icons.award}/>
     <strong>{figure_for(report, ribbon)}</strong>
     <small>

@@ -56,12 +56,16 @@ button small { grid-column: 1 / -1; font-size: 0.9rem; color: var(--faded) }
 .ribbon.won { color: var(--gold) }
 .ribbon :global(svg) { width: 1.3rem; height: 1.3rem }
 
+.legend { display: flex; justify-content: space-between; margin: -0.4rem 0; padding: 0; font-size: 0.82rem; color: var(--faded) }
+.legend li { display: flex; align-items: center; gap: 0.2rem; margin: 0 }
+
 @media (max-width: 760px), (max-height: 680px) {
   .title { gap: 0.55rem; padding: 0.8rem 1rem }
   h1 { font-size: 1.6rem }
   h1 small { display: inline }
   p, dl, .aside, button small { font-size: 0.82rem; line-height: 1.35 }
   dl, nav { gap: 0.3rem }
+  .legend { margin: 0 }
   kbd { width: 1.4rem; height: 1.4rem }
   button { padding: 0.4rem 0.8rem }
   button strong { font-size: 1.05rem }

@@ -25,6 +25,11 @@ pub view Title() {
     <nav aria-label="Routes">
       for route in Route.all { <RouteButton route={route}/> }
     </nav>
+    <ul class="legend" aria-label="Ribbons">
+      for ribbon in Ribbon.all {
+        <li tabindex="0" data-tip={ribbon.condition}><Icon name={icons.award}/>{ribbon.title}</li>
+      }
+    </ul>
   </section>
 }
 
