@@ -7,17 +7,11 @@ import ./maps { RouteMap }
 import ./pad { Pad }
 import ./results { Results }
 import ./rules/controls
-import ./sound
 import ./stage { Stage }
 import ./title { Title }
 
 view Page() {
-  <main
-    class="dark"
-    on.keydown={hear_key(event)}
-    on.keyup={game.release(:key(event.code))}
-    on.pointerup={sound.wake()}
-  >
+  <main class="dark" on.keydown={hear_key(event)} on.keyup={game.release(:key(event.code))}>
     <Stage/>
     match game.phase {
       :title => <Title/>
@@ -39,7 +33,6 @@ fn hear_key(event: KeyEvent) {
   if game.phase != :playing or event.ctrl or event.meta or event.alt { return }
   if controls.control_for_key(event.code) is some(control) {
     event.prevent_default()
-    sound.wake()
     game.press(:key(event.code), control)
   } else if event.key == "Escape" and not event.repeat {
     event.prevent_default()

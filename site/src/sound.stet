@@ -19,9 +19,9 @@ var audio: AudioContext? = none
 // The sound is ready by the first call, whether that's held by a key, the mouse or a finger.
 tested claim game.held.is_empty() or @audio is not none
 
-// A browser allows sound only from a click or a key press, so the page calls this for each of them.
+// A browser allows sound only from a click or a key press, so choosing a route calls this.
 pub fn wake() {
-  if @audio is none and game.phase == :playing and window.supports("AudioContext") {
+  if @audio is none and window.supports("AudioContext") {
     @audio = AudioContext()
   }
 }

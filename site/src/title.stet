@@ -5,6 +5,7 @@ import ./picture/colors
 import ./rules/parade { clock_time }
 import ./rules/report { Ribbon }
 import ./rules/routes { Route }
+import ./sound
 
 pub view Title() {
   <section class="title">
@@ -47,7 +48,10 @@ view RouteButton(route: Route) {
     class="plain"
     aria-label={route.title}
     autofocus={route == game.town.route}
-    on.click={game.start(route)}
+    on.click={
+      sound.wake()
+      game.start(route)
+    }
   >
     <strong>{route.title}</strong>
     <span class="ribbons">
