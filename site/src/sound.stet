@@ -21,9 +21,7 @@ tested claim game.held.is_empty() or @audio is not none
 
 // A browser allows sound only from a click or a key press, so choosing a route calls this.
 pub fn wake() {
-  if @audio is none and window.supports("AudioContext") {
-    @audio = AudioContext()
-  }
+  if @audio is none and window.supports("AudioContext") { @audio = AudioContext() }
 }
 
 pub view SoundButton() {

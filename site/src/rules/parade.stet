@@ -88,6 +88,12 @@ pub fn Parade.advance(edit self, call: Call, town: Town) {
     @marshal.is_halting
   }
 
+  // The wagon isn't let go until it's still, and nobody is in its way.
+  claim if old @marshal.is_halting and not @marshal.is_halting {
+    old @wagon().speed == 0.0
+      and every person in @cordon.people { not cordon.is_in_the_way(old @wagon(), person) }
+  }
+
   // A halt slows the wagon whatever the ropes do. It's counted where it began, and never forgotten.
   claim if @marshal.is_halting { @wagon().speed < old @wagon().speed or @wagon().speed == 0.0 }
   claim if not old @marshal.is_halting {
