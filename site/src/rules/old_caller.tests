@@ -173,3 +173,18 @@ test "a wagon that gets home unscratched stays so, though it's swerving at the l
     expect_no_harm(parade, town)
   }
 }
+
+// Steady gives 55% of the full tug, and rolling takes 11% and the hill 20%. Each meter a second
+// takes 12.5% more, so rested haulers settle at 3.5 m/s on the flat and 1.9 m/s uphill. They
+// have 88% of that after 16 seconds, which is before the ropes reach a corner.
+test "the same call gets far less speed on Chapel Hill than in the street below it" {
+  set_time_limit(2m)
+  town = Town(:chapel)
+  (station, settled) = each((20.0, 3.5), (135.0, 1.9))
+  var parade = Parade(town)
+  while parade.station < station { parade.advance(next_call(parade, town), town) }
+  for _ in 0..10 * ticks_per_second { parade.advance(Call { effort: :ease }, town) }
+  for _ in 0..16 * ticks_per_second { parade.advance(Call { effort: :steady }, town) }
+
+  expect parade.wagon().speed.is_near(settled * 0.88, 0.1)
+}
