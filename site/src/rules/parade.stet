@@ -172,6 +172,8 @@ fn Parade.move_wagon(edit self, town: Town) {
   }
 
   touches = scrapes.fend_off(edit moved, @station, town)
+
+  // The map is made at the line, so beyond it the wagon is pulled up short of any wall.
   if @is_home() and not touches.is_empty() {
     @cordon.stop_wagon()
   } else if @cordon.move_wagon(moved) {
