@@ -48,6 +48,9 @@ test "pulling wears their arms out, and easing rests them" {
   // The average hauler has pulled for 475 ticks, at 0.07% each.
   expect figures(tab, "#arms, #speed") == ["67%", "18 km/h"]
   wait(10s)
+  expect tab.count(css(".arms.spent")) == 1
+  expect tab.texts(role(:status)) == ["Corner to the right in 30 m."]
+  wait(10s)
   expect tab.texts(role(:status)) == ["Their arms are spent. Hold ↓ Ease to rest them."]
   tab.key_up("up")
   tab.key_down("down")

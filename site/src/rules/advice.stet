@@ -47,13 +47,14 @@ pub fn Advice.words(self) -> Text {
 pub fn Advice.is_urgent(self) -> Bool { self is :halted | :scraping(_, _) | :spent }
 
 pub fn advise(parade: Parade, town: Town) -> Advice? {
+  // Spent arms never hide a scrape or a corner.
+  claim if result is some(:spent) {
+    parade.scrapes.ongoing(parade.ticks) is none and corner_ahead(parade.station, town) is none
+  }
+
   if parade.ticks == 0 { return :begin }
   if parade.is_home() { return :home }
   if parade.marshal.is_halting { return :halted }
-  if parade.arms_percent() < spent_percent and parade.latest_call().effort != :ease {
-    return :spent
-  }
-
   if parade.scrapes.ongoing(parade.ticks) is some(scrape) {
     block = town.blocks[scrape.block]
     return :scraping(block.name, if block.side == :left { :right } else { :left })
@@ -64,6 +65,11 @@ pub fn advise(parade: Parade, town: Town) -> Advice? {
   }
 
   lesson = if town.route == :mill { lesson_for(parade, town) } else { none }
+  if parade.arms_percent() < spent_percent {
+    if lesson is some(:call_now(_) | :let_go) { return lesson }
+    return corner_ahead(parade.station, town) else :spent
+  }
+
   if lesson is none { road_ahead(parade.station, town) } else { lesson }
 }
 
@@ -84,6 +90,11 @@ fn road_ahead(station: F64, town: Town) -> Advice? {
     return :hill_ahead
   }
 
+  if corner_ahead(station, town) is some(corner) { return corner }
+  if is_climbing { :climbing } else { none }
+}
+
+fn corner_ahead(station: F64, town: Town) -> Advice? {
   for bend in town.street.bends {
     distance = bend.station - station
     if 0.0 < distance <= warning_distance {
@@ -92,5 +103,5 @@ fn road_ahead(station: F64, town: Town) -> Advice? {
     }
   }
 
-  if is_climbing { :climbing } else { none }
+  none
 }

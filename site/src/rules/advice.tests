@@ -1,4 +1,5 @@
 import ./calls { Call, Effort }
+import ./routes { Route }
 
 fn words_at(station: F64, town: Town) -> Text { road_ahead(station, town)?.words() else "" }
 
@@ -44,4 +45,36 @@ test "a slow beginner who does as they're told gets down Miller's Lane unscratch
   }
 
   expect parade.is_home() and parade.scrapes.all.is_empty()
+}
+
+// What's said while their arms are spent, if Pull is held all the way. Repeats are left out.
+fn said_when_spent(route: Route) -> List<Text> {
+  town = Town(route)
+  var parade = Parade(town), said = List<Text>()
+  while parade.ticks < 60 * 60 {
+    parade.advance(Call { effort: :pull }, town)
+    words = advise(parade, town)?.words() else ""
+    if parade.arms_percent() < spent_percent and not said.has(words) { said.push(words) }
+  }
+
+  said
+}
+
+test "a corner and a scrape come before spent arms, which are named in between" {
+  set_time_limit(2m)
+  expect said_when_spent(:market) == [
+    "Corner to the left in 40 m.",
+    "Corner to the left in 30 m.",
+    "Corner to the left in 20 m.",
+    "Corner to the left in 10 m.",
+    "Their arms are spent. Hold ↓ Ease to rest them.",
+    "Scraping house no. 8! Call left.",
+    "Scraping house no. 10! Call left.",
+  ]
+}
+
+test "the lesson in turning comes before spent arms too, but the hill doesn't" {
+  set_time_limit(2m)
+  expect said_when_spent(:mill)[2..4] == ["Corner to the right in 20 m.", "Hold → Right now."]
+  expect said_when_spent(:chapel).last() == "Their arms are spent. Hold ↓ Ease to rest them."
 }
