@@ -1,11 +1,12 @@
 .results {
+  --padding: 1.25rem;
   position: fixed;
   inset: 0;
   display: flex;
   align-items: safe center;
   justify-content: center;
   gap: clamp(1rem, 3vw, 2.5rem);
-  padding: 1.25rem;
+  padding: var(--padding);
   overflow-y: auto;
   background: rgb(36 20 28 / 0.86);
   backdrop-filter: blur(10px);
@@ -41,12 +42,18 @@ hgroup p { margin: 0.2rem 0 0; font-size: 1.05rem; color: var(--cream) }
 .ribbons .won { border: 1px solid var(--gold); background: rgb(245 189 58 / 0.14) }
 .ribbons .won :global(svg) { color: var(--gold); opacity: 1 }
 
-.scrapes { --row-background: #2d1a24; max-height: max(9rem, 100dvh - 29rem); margin: 0; border-radius: var(--radius); font-size: 0.9rem }
-.scrapes :global(td) { white-space: normal }
+.listing { --row-background: #2d1a24; margin: 0; padding: 0; border-radius: var(--radius); font-size: 0.9rem; background: var(--row-background) }
+.listing :global(table) { min-width: 0 !important }
+.listing :global(:is(th, td)) { height: 2rem; padding: 0.2rem 0.5rem }
+.listing :global(th button) { margin: 0; padding: 0; gap: 0 }
+.scrapes p { margin: 0 0 0.3rem; font-size: 0.85rem; color: var(--faded) }
+.long .listing { max-height: 15.2rem; overflow-y: scroll; scrollbar-color: var(--gold) transparent }
+
+/* The buttons stay in view, so that giving one the focus doesn't scroll the map away. */
+footer { position: sticky; bottom: calc(-1 * var(--padding)); z-index: 3; padding: 0.5rem; border-radius: var(--radius); background: var(--ink) }
 footer button:not(.primary) { border: 1px solid var(--edge); color: var(--cream); background: none }
 
 @media (max-width: 760px) and (orientation: portrait) {
-  .results { flex-direction: column; align-items: stretch; justify-content: start; padding: 0.75rem }
+  .results { --padding: 0.75rem; flex-direction: column; align-items: stretch; justify-content: start }
   figure, .account { flex: none }
-  footer { grid-row: 3 }
 }

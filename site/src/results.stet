@@ -8,6 +8,9 @@ import ./maps { ScrapeMap }
 import ./rules/parade { clock_time }
 import ./rules/report { Entry, Report, Ribbon }
 
+// A longer list of scrapes scrolls, and results.css cuts it off partway through the next row.
+const rows_in_view = 6
+
 pub view Results(report: Report) {
   <section class="results" aria-label="How it went">
     <figure>
@@ -62,23 +65,27 @@ fn row_for(entry: Entry) -> Row {
 
 view ScrapeTable(entries: List<Entry>) {
   live columns = [
-    data_table.column("number", "No.", width: 64, numeric: true),
-    data_table.column("place", "What was hit"),
-    data_table.column("seconds", "Time", width: 76, numeric: true),
-    data_table.column("kilometers_an_hour", "km/h", width: 76, numeric: true),
+    data_table.column("number", "No.", width: 56, numeric: true),
+    data_table.column("place", "What was hit", cell_class: "wrap"),
+    data_table.column("seconds", "Time", width: 64, numeric: true),
+    data_table.column("kilometers_an_hour", "km/h", width: 64, numeric: true),
   ]
   live table =
     data_table.table(entries.map(row_for), row => "{row.number}", @columns, is_paged: false)
+  live is_long = entries.size > rows_in_view
 
-  <data_table.Table table={@table} label="Scrapes" cards={false} class="scrapes">
-    view cell(row, field) {
-      match field {
-        "seconds" => "{clock_time(row.seconds)}"
-        "kilometers_an_hour" => "{row.kilometers_an_hour.to_fixed(1)}"
-        else => "{@table.cell_text(row, field)}"
+  <div class="scrapes" class.long={@is_long}>
+    if @is_long { <p>"Scroll for all {entries.size} scrapes ↓"</p> }
+    <data_table.Table table={@table} label="Scrapes" cards={false} class="listing">
+      view cell(row, field) {
+        match field {
+          "seconds" => "{clock_time(row.seconds)}"
+          "kilometers_an_hour" => "{row.kilometers_an_hour.to_fixed(1)}"
+          else => "{@table.cell_text(row, field)}"
+        }
       }
-    }
-  </data_table.Table>
+    </data_table.Table>
+  </div>
 }
 
 view WhatNext(report: Report) {

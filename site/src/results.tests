@@ -69,6 +69,7 @@ test "an unguided parade ends with each of its scrapes on the map and in the lis
   ]
   expect tab.is_visible("Missed: Not a scratch") and tab.is_visible("Missed: Before the bell")
   expect_every_tip_by_keyboard(tab)
+  expect not tab.has_text(css(".scrapes"), "Scroll")
 
   tab.click("On to The Market Round")
   wait(1s)
@@ -77,6 +78,30 @@ test "an unguided parade ends with each of its scrapes on the map and in the lis
   tab.reload()
   record = "Best time {clock_time(expected.ticks / 60)}. Fewest scrapes {scrapes.size}."
   expect tab.texts(css("nav small"))[0] == record
+}
+
+test "a long list says that it scrolls, and on a phone it's whole and comes before the buttons" {
+  set_time_limit(5m)
+  tab = open_game(400, 300)
+  tab.click("Miller's Lane")
+  hold(tab, "left", 26s)
+  wait(2m)
+  finish(tab)
+  tab.resize(360, 740)
+  expect tab.has_text(css(".scrapes"), "Scroll for all 8 scrapes ↓")
+  tab.scroll_by(css(".ribbons"), 0.0, 2000.0)
+  wait(1s)
+  (list, buttons) = (tab.bounding_box(css(".scrapes")), tab.bounding_box(css("footer")))
+  expect list.y + list.height <= buttons.y and buttons.y + buttons.height <= 740.0
+  expect not tab.overflows_horizontally(css(".results, .listing, td, th, th *"))
+  for part in tab.bounding_boxes(css(".scrapes :is(thead, tbody)")) {
+    expect part.x == list.x and part.width == list.width
+  }
+
+  tab.scroll_by(css(".scrapes .listing"), 0.0, 2000.0)
+  wait(1s)
+  last = tab.bounding_box(css(".scrapes tr", showing: "Barn Road"))
+  expect last.y + last.height <= list.y + list.height + 1.0
 }
 
 fn keys_for(call: Call) -> List<Text> {
