@@ -3,6 +3,7 @@ import storage
 import ./rules/controls { Control, Held, Holder }
 import ./rules/old_caller
 import ./rules/parade { Parade }
+import ./rules/recording { Recording }
 import ./rules/records { Records }
 import ./rules/report { Report }
 import ./rules/routes { Route }
@@ -19,8 +20,11 @@ pub type Phase = title | playing | paused | finished(Report)
 
 pub var phase = Phase.title
 pub var town = Town(:mill)
-pub var current = Parade(@town)
+pub var recorded = Recording(@town)
 pub var held = Held()
+
+// The moment that's on the screen.
+pub live current = @recorded.parade
 
 // The report waits here while the wagon rolls on.
 var report_at_line: Report? = none
@@ -40,7 +44,7 @@ pub fn show_title() {
 
 fn set_out(route: Route) {
   if route != @town.route { @town = Town(route) }
-  @current = Parade(@town)
+  @recorded = Recording(@town)
   @held = Held()
 }
 
@@ -88,15 +92,15 @@ task keep_time {
 
 fn tick_behind_title() {
   if Window.matches_media("(prefers-reduced-motion: reduce)") { return }
-  @current.advance(old_caller.next_call(@current, @town), @town)
-  if @current.is_home() { set_out(@town.route) }
+  @recorded.advance(old_caller.next_call(@recorded.parade, @town))
+  if @recorded.parade.is_home() { set_out(@town.route) }
 }
 
 // The parade waits for the player's first call.
 fn tick() {
-  if @current.ticks == 0 and @held.is_empty() { return }
-  @current.advance(@held.call(), @town)
-  if @current.is_home() { wind_up(@current) }
+  if @recorded.end() == 0 and @held.is_empty() { return }
+  @recorded.advance(@held.call())
+  if @recorded.parade.is_home() { wind_up(@recorded.parade) }
 }
 
 // The record is saved at the line, since the player may leave before the map is shown.

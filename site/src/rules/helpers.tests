@@ -1,3 +1,5 @@
+import ./calls { Call }
+import ./recording { Recording }
 import ./town { Town }
 import ./vector { Vector }
 
@@ -13,3 +15,23 @@ pub fn depth_indoors(place: Vector, town: Town) -> F64 {
 }
 
 pub fn is_indoors(place: Vector, town: Town) -> Bool { depth_indoors(place, town) > 0.0 }
+
+pub const pull = Call { effort: :pull }
+pub const steady = Call { effort: :steady }
+
+pub fn hold_call(edit recording: Recording, call: Call, ticks: Int) {
+  for _ in 0..ticks { recording.advance(call) }
+}
+
+pub fn drift_home(edit recording: Recording) {
+  while not recording.parade.is_home() { recording.advance(steady) }
+}
+
+// Miller's Lane, with some seconds of Pull and then no keys. That gets home in 2:03 after one
+// second, and in 1:56 after ten.
+pub fn unguided(seconds: Int) -> Recording {
+  var recording = Recording(Town(:mill))
+  hold_call(edit recording, pull, seconds * 60)
+  drift_home(edit recording)
+  recording
+}

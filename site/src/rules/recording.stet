@@ -1,0 +1,85 @@
+// A parade, together with all that it takes to see any moment of it again.
+import ./calls { Call }
+import ./parade { Parade }
+import ./town { Town }
+import ./wagon { ticks_per_second }
+
+// A parade always goes the same way for the same calls, so any moment can be worked out from the
+// snapshot before it. This is the most ticks that that takes.
+const snapshot_ticks = 3 * ticks_per_second
+
+// The call that was given in one tick, and how many marshal's stops there had been by its end.
+pub data Frame { call: Call, halts: Int }
+
+// `parade` is the latest moment. It rolls on beyond the finish line, but the frames end there.
+pub type Recording {
+  pub readonly town: Town,
+  pub readonly parade: Parade,
+  pub readonly frames: List<Frame> = [],
+  snapshots: List<Frozen<Parade>>,
+}
+
+pub fn Recording.new(take town: Town) -> Recording {
+  parade = Parade(town)
+  Recording { town, parade, snapshots: [Frozen.of(parade)] }
+}
+
+// The last moment that can be seen again.
+pub fn Recording.end(self) -> Int { @frames.size }
+
+pub fn Recording.advance(edit self, call: Call) {
+  was_home = @parade.is_home()
+  @parade.advance(call, @town)
+  if was_home { return }
+  @frames.push(Frame { call, halts: @parade.marshal.halts.size })
+  if @frames.size % snapshot_ticks == 0 { @snapshots.push(Frozen.of(@parade)) }
+}
+
+pub fn Recording.parade_at(self, tick: Int) -> Parade {
+  require 0 <= tick <= @end()
+
+  var moment = copy @snapshots[tick / snapshot_ticks].value
+  @play_on(edit moment, tick)
+  moment
+}
+
+// Turns one moment of this parade into another, by the shortest way.
+pub fn Recording.wind(self, edit moment: Parade, tick: Int) {
+  require 0 <= tick <= @end()
+
+  if tick - tick % snapshot_ticks <= moment.ticks <= tick {
+    @play_on(edit moment, tick)
+  } else {
+    moment = @parade_at(tick)
+  }
+}
+
+fn Recording.play_on(self, edit moment: Parade, tick: Int) {
+  for index in moment.ticks..tick { moment.advance(@frames[index].call, @town) }
+}
+
+// A call that was held for some ticks on end.
+pub data Spell { call: Call, first_tick: Int, ticks: Int }
+
+pub fn Recording.spells(self) -> List<Spell> {
+  var found = List<Spell>()
+  for tick, frame in @frames {
+    if found.last()?.call != frame.call {
+      found.push(Spell { call: frame.call, first_tick: tick, ticks: 0 })
+    }
+
+    found[found.size - 1].ticks += 1
+  }
+
+  found
+}
+
+// The tick in which each of the marshal's stops began.
+pub fn Recording.halt_ticks(self) -> List<Int> {
+  var found = List<Int>()
+  for tick, frame in @frames {
+    if frame.halts > found.size { found.push(tick) }
+  }
+
+  found
+}
