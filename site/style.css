@@ -16,7 +16,9 @@
 }
 
 body { overflow: hidden; background: var(--ink) }
-main { color: var(--cream); outline: none }
+main { --controls-top: 5.1rem; color: var(--cream); outline: none }
+main.watching { --controls-top: 7.3rem }
+main.watching::after { content: ""; position: fixed; inset: 0; border: 4px solid var(--gold); pointer-events: none }
 canvas { position: fixed; inset: 0; width: 100%; height: 100% }
 
 dialog { color: var(--cream); background: #2d1a24; border: 1px solid var(--edge) }

@@ -5,24 +5,38 @@ import ./game
 import ./gauges { Gauges }
 import ./maps { RouteMap }
 import ./pad { Pad }
+import ./replay_bar { ReplayBar }
 import ./results { Results }
 import ./rules/controls
 import ./stage { Stage }
 import ./title { Title }
 
+const skip_seconds = 5
+
 view Page() {
-  <main class="dark" on.keydown={hear_key(event)} on.keyup={game.release(:key(event.code))}>
+  <main
+    class="dark"
+    class.watching={game.watched is not none}
+    on.keydown={hear_key(event)}
+    on.keyup={game.release(:key(event.code))}
+  >
     <Stage/>
-    match game.phase {
-      :title => <Title/>
-      :finished(report) => <Results report={report}/>
-      :playing | :paused => {
-        <Gauges/>
-        <RouteMap/>
-        <Pad/>
+    if game.watched is some(watched) {
+      <Gauges/>
+      <RouteMap/>
+      <ReplayBar watched={watched}/>
+    } else {
+      match game.phase {
+        :title => <Title/>
+        :finished(report) => <Results report={report}/>
+        :playing | :paused => {
+          <Gauges/>
+          <RouteMap/>
+          <Pad/>
+        }
       }
+      if game.phase == :paused { <PauseMenu/> }
     }
-    if game.phase == :paused { <PauseMenu/> }
     <Tooltips/>
   </main>
 }
@@ -30,7 +44,26 @@ view Page() {
 fn hear_key(event: KeyEvent) {
   // A Mac doesn't report a key that's let go while Command is down.
   if event.meta { game.let_go() }
-  if game.phase != :playing or event.ctrl or event.meta or event.alt { return }
+  if event.ctrl or event.meta or event.alt { return }
+  if game.watched is not none {
+    hear_replay_key(event)
+  } else if game.phase == :playing {
+    hear_parade_key(event)
+  }
+}
+
+fn hear_replay_key(event: KeyEvent) {
+  match event.key {
+    "ArrowLeft" => game.skip(-skip_seconds)
+    "ArrowRight" => game.skip(skip_seconds)
+    "Escape" => game.stop_watching()
+    else => return
+  }
+
+  event.prevent_default()
+}
+
+fn hear_parade_key(event: KeyEvent) {
   if controls.control_for_key(event.code) is some(control) {
     event.prevent_default()
     game.press(:key(event.code), control)
@@ -51,6 +84,7 @@ view PauseMenu() {
     <h2>"The parade is waiting"</h2>
     <div class="stack">
       <button class="primary" autofocus on.click={game.resume()}>"Carry on"</button>
+      <button disabled={game.recorded.end() == 0} on.click={game.watch()}>"Watch it back"</button>
       <button on.click={game.start(game.town.route)}>"Start again"</button>
       <button on.click={game.show_title()}>"Choose a route"</button>
     </div>

@@ -5,6 +5,7 @@ import ./rules/old_caller
 import ./rules/parade { Parade }
 import ./rules/recording { Recording }
 import ./rules/records { Records }
+import ./rules/replay { Replay }
 import ./rules/report { Report }
 import ./rules/routes { Route }
 import ./rules/town { Town }
@@ -23,8 +24,12 @@ pub var town = Town(:mill)
 pub var recorded = Recording(@town)
 pub var held = Held()
 
+// A replay covers the results or the paused parade, which wait as they are until it's left.
+pub var watched: Replay? = none
+var is_timeline_held = false
+
 // The moment that's on the screen.
-pub live current = @recorded.parade
+pub live current = if @watched is some(watched) { watched.moment } else { @recorded.parade }
 
 // The report waits here while the wagon rolls on.
 var report_at_line: Report? = none
@@ -52,6 +57,7 @@ fn set_out(route: Route) {
 pub fn pause() {
   let_go()
   if @phase == :playing { @phase = :paused }
+  if edit @watched is some(watched) { watched.pause() }
 }
 
 pub fn resume() {
@@ -66,6 +72,32 @@ pub fn release(holder: Holder) { @held.release(holder) }
 
 pub fn let_go() { @held = Held() }
 
+pub fn watch() {
+  @watched = Replay(@recorded)
+  @is_timeline_held = false
+}
+
+pub fn stop_watching() { @watched = none }
+
+pub fn play_or_pause() {
+  if edit @watched is some(watched) {
+    if watched.is_playing { watched.pause() } else { watched.play() }
+  }
+}
+
+pub fn switch_speed() {
+  if edit @watched is some(watched) { watched.switch_speed() }
+}
+
+pub fn go_to(tick: Int) {
+  if edit @watched is some(watched) { watched.go_to(tick) }
+}
+
+pub fn skip(seconds: Int) { go_to(@current.ticks + seconds * ticks_per_second) }
+
+// A replay doesn't run on from under the pointer that's dragging it.
+pub fn hold_timeline(is_held: Bool) { @is_timeline_held = is_held }
+
 task pause_when_away {
   loop {
     await Window.wait_for(["blur"])
@@ -74,7 +106,7 @@ task pause_when_away {
 }
 
 task keep_time {
-  run while @phase is :title | :playing
+  run while @phase is :title | :playing or (@watched?.is_playing == true and not @is_timeline_held)
 
   var last_frame = await Window.next_frame(), ticks_owed = 0.0
   loop {
@@ -84,7 +116,12 @@ task keep_time {
 
     // Rounding to the nearest tick keeps to one in each frame, on a screen of about the same rate.
     while ticks_owed > 0.5 {
-      if @phase == :title { tick_behind_title() } else if @phase == :playing { tick() }
+      match @phase {
+        :title => tick_behind_title()
+        :playing => tick()
+        :paused | :finished(_) => if edit @watched is some(watched) { watched.pass_tick() }
+      }
+
       ticks_owed -= 1.0
     }
   }

@@ -10,7 +10,7 @@ header {
   top: var(--margin);
   left: var(--margin);
   display: grid;
-  grid-template: "street buttons" "figures figures" / 1fr auto;
+  grid-template: "street buttons" minmax(2rem, auto) "figures figures" / 1fr auto;
   align-items: center;
   width: 15rem;
   padding: 0.4rem 0.5rem 0.6rem 0.9rem;
@@ -23,6 +23,18 @@ dl { grid-area: figures; display: flex; gap: 1.4rem; margin: 0 }
 dt { font-size: 0.78rem; color: var(--faded) }
 dd { margin: 0; font-size: 1.3rem; font-weight: 700; line-height: 1.1 }
 dd.late { color: #ff9b85 }
+
+.notices {
+  position: fixed;
+  inset: var(--margin) 16.5rem auto;
+  display: grid;
+  justify-items: center;
+  gap: 0.4rem;
+  pointer-events: none;
+}
+
+.notices p { margin: 0; padding: 0.3rem 0.9rem; font: 700 1.2rem var(--font-heading); text-align: center }
+.notices .mode { border-radius: var(--radius); color: var(--ink); background: var(--gold) }
 
 .ropes {
   position: fixed;
@@ -53,6 +65,11 @@ dd.late { color: #ff9b85 }
 .advice p { margin: 0; padding: 0.6rem 1.2rem; font: 700 1.2rem var(--font-heading); text-align: center }
 .advice .urgent { border-color: #ff9b85; background: #8f1f1a }
 
+/* A replay's bar has the bottom of the screen. */
+@media (min-width: 761px) {
+  :global(.watching) .advice { inset: calc(var(--margin) + 2.6rem) 16.5rem auto }
+}
+
 @media (max-width: 1000px) {
   .ropes { width: 16rem }
   .advice { inset: auto 15.5rem var(--margin) 17.5rem }
@@ -64,11 +81,13 @@ dd.late { color: #ff9b85 }
   h1 { font-size: 1rem }
   dl { gap: 1rem }
   dd { font-size: 1rem }
-  .advice { inset: auto var(--margin) 8.9rem }
+  .notices { inset: 5.7rem var(--margin) auto; justify-items: start }
+  .notices p { padding: 0.2rem 0.7rem; font-size: 1rem }
+  .advice { inset: auto var(--margin) calc(var(--controls-top) + 3.8rem) }
 
   .ropes {
     right: var(--margin);
-    bottom: 5.1rem;
+    bottom: var(--controls-top);
     grid-template: auto auto / 3fr 2fr;
     grid-auto-flow: column;
     gap: 0.2rem 0.9rem;

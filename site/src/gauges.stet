@@ -9,6 +9,7 @@ import ./sound { SoundButton }
 
 pub view Gauges() {
   <Progress/>
+  <Notices/>
   <Ropes/>
   <AdviceLine/>
 }
@@ -26,19 +27,29 @@ view Progress() {
       <div><dt>"Bell"</dt><dd id="bell">{clock_time(@bell)}</dd></div>
       <div><dt>"Scrapes"</dt><dd id="scrapes">{game.current.scrapes.all.size}</dd></div>
     </dl>
-    <div class="buttons">
-      <SoundButton/>
-      <button
-        class="ghost icon"
-        aria-label="Pause"
-        data-tip="Pause"
-        data-tip-keys="Esc"
-        on.click={game.pause()}
-      >
-        <Icon name={icons.pause}/>
-      </button>
-    </div>
+    if game.watched is none { <Buttons/> }
   </header>
+}
+
+view Buttons() {
+  <div class="buttons">
+    <SoundButton/>
+    <button
+      class="ghost icon"
+      aria-label="Pause"
+      data-tip="Pause"
+      data-tip-keys="Esc"
+      on.click={game.pause()}
+    >
+      <Icon name={icons.pause}/>
+    </button>
+  </div>
+}
+
+view Notices() {
+  <div class="notices" aria-live="polite">
+    if game.watched is not none { <p class="mode">"Replay"</p> }
+  </div>
 }
 
 // The strip is a rope seen from the side, with the wagon at its left end.

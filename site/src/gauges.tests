@@ -1,9 +1,7 @@
-import test_tabs { BrowserTab, becomes_true, css, role, wait }
-import ./helpers { hold, number_in, start_route }
+import test_tabs { becomes_true, css, role, wait }
+import ./helpers { figures, hold, number_in, start_route }
 
 with test_tabs
-
-fn figures(tab: BrowserTab, ids: Str) -> List<Text> { tab.texts(css(ids)) }
 
 test "the clock waits for the first call, and stops during a pause" {
   set_time_limit(2m)

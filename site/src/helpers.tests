@@ -50,3 +50,21 @@ pub fn expect_every_tip_by_keyboard(tab: BrowserTab) {
 
   expect reached == tab.count(css("[data-tip]:not(.ribbon.won)"))
 }
+
+pub fn figures(tab: BrowserTab, ids: Str) -> List<Text> { tab.texts(css(ids)) }
+
+// Opens the replay of a parade that's under way, and stops it at its start.
+pub fn watch_from_pause(tab: BrowserTab) {
+  tab.press("escape")
+  tab.click("Watch it back")
+  tab.click("Pause")
+  tab.type("Timeline", "0")
+}
+
+// Miller's Lane with some seconds of Pull and then no keys, in a window that's quick to paint.
+pub fn set_off_unguided(tab: BrowserTab, pulling: Duration) {
+  tab.resize(400, 400)
+  tab.click("Miller's Lane")
+  wait(1s)
+  hold(tab, "up", pulling)
+}

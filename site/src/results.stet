@@ -91,6 +91,7 @@ view ScrapeTable(entries: List<Entry>) {
 view WhatNext(report: Report) {
   <footer class="row">
     <button class="primary" autofocus on.click={game.start(report.route)}>"Haul again"</button>
+    <button on.click={game.watch()}>"Watch it back"</button>
     if report.route.next() is some(next) {
       <button on.click={game.start(next)}>"On to {next.title}"</button>
     }

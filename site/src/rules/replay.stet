@@ -1,0 +1,40 @@
+// Watching a recorded parade.
+import ./parade { Parade }
+import ./recording { Recording }
+
+pub const fast_speed = 4
+
+pub type Replay {
+  pub readonly recording: Recording,
+  pub readonly moment: Parade,
+  pub readonly is_playing: Bool = true,
+  pub readonly is_fast: Bool = false,
+}
+
+pub fn Replay.new(take recording: Recording) -> Replay {
+  Replay { moment: recording.parade_at(0), recording }
+}
+
+pub fn Replay.is_at_end(self) -> Bool { @moment.ticks == @recording.end() }
+
+// It stops at whichever end the tick is beyond.
+pub fn Replay.go_to(edit self, tick: Int) {
+  @recording.wind(edit @moment, tick.clamp(0, @recording.end()))
+}
+
+// Playing from the end starts over.
+pub fn Replay.play(edit self) {
+  if @is_at_end() { @go_to(0) }
+  @is_playing = true
+}
+
+pub fn Replay.pause(edit self) { @is_playing = false }
+
+pub fn Replay.switch_speed(edit self) { @is_fast = not @is_fast }
+
+// One tick of the watcher's own time goes by.
+pub fn Replay.pass_tick(edit self) {
+  if not @is_playing { return }
+  @go_to(@moment.ticks + if @is_fast { fast_speed } else { 1 })
+  if @is_at_end() { @pause() }
+}
