@@ -77,6 +77,11 @@ pub fn watch() {
   @is_timeline_held = false
 }
 
+pub fn watch_scrape(number: Int) {
+  watch()
+  if edit @watched is some(watched) { watched.go_before_scrape(number) }
+}
+
 pub fn stop_watching() { @watched = none }
 
 pub fn play_or_pause() {

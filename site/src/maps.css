@@ -25,5 +25,7 @@ text { text-anchor: middle; dominant-baseline: central }
 .halt { fill: #23283a; stroke: #fdf6e2; stroke-width: 0.6 }
 .leader { stroke: #8f1f1a; stroke-width: 0.6 }
 .sign { font: italic 700 8px var(--font-heading); fill: #5d422c }
+.pin { cursor: pointer; outline: none }
 .pin circle { fill: #b8241a }
+.pin:is(:hover, :focus-visible) circle { stroke: var(--ink); stroke-width: 1.6 }
 .pin text { font: 700 7.5px var(--font-sans); fill: white }

@@ -58,7 +58,7 @@ pub view ScrapeMap(town: Town, report: Report) {
   <svg
     class="scrape-map"
     viewBox={@frame}
-    role="img"
+    role="group"
     aria-label="A map with {report.entries.size.with_noun("scrape", "scrapes")}"
   >
     <polyline class="paving" points={points_of(@corners)}/>
@@ -88,7 +88,15 @@ view Sign(place: Vector, words: Str) {
 }
 
 view Pin(entry: Entry) {
-  <g class="pin">
+  <g
+    class="pin"
+    role="button"
+    tabindex="0"
+    aria-label="Watch scrape {entry.number}"
+    on.click={game.watch_scrape(entry.number)}
+    on.keydown.enter.prevent={game.watch_scrape(entry.number)}
+    on.keydown.space.prevent={game.watch_scrape(entry.number)}
+  >
     <circle cx={entry.pin.x} cy={entry.pin.y} r={pin_size * 0.47}/>
     <text x={entry.pin.x} y={entry.pin.y}>{entry.number}</text>
   </g>

@@ -46,7 +46,9 @@ hgroup p { margin: 0.2rem 0 0; font-size: 1.05rem; color: var(--cream) }
 .listing :global(table) { min-width: 0 !important }
 .listing :global(:is(th, td)) { height: 2rem; padding: 0.2rem 0.5rem }
 .listing :global(th button) { margin: 0; padding: 0; gap: 0 }
-.scrapes p { margin: 0 0 0.3rem; font-size: 0.85rem; color: var(--faded) }
+.listing button { text-align: start; white-space: normal }
+.scrapes b { color: var(--gold) }
+.scrapes p { display: flex; flex-wrap: wrap; justify-content: space-between; column-gap: 1rem; margin: 0 0 0.3rem; font-size: 0.85rem; color: var(--faded) }
 .long .listing { max-height: 15.2rem; overflow-y: scroll; scrollbar-color: var(--gold) transparent }
 
 /* The buttons stay in view, so that giving one the focus doesn't scroll the map away. */

@@ -75,10 +75,18 @@ view ScrapeTable(entries: List<Entry>) {
   live is_long = entries.size > rows_in_view
 
   <div class="scrapes" class.long={@is_long}>
-    if @is_long { <p>"Scroll for all {entries.size} scrapes ↓"</p> }
+    <p>
+      <span>"Choose a scrape to watch it."</span>
+      if @is_long { <b>"Scroll for all {entries.size} ↓"</b> }
+    </p>
     <data_table.Table table={@table} label="Scrapes" cards={false} class="listing">
       view cell(row, field) {
         match field {
+          "place" => {
+            <button class="plain row-link" on.click={game.watch_scrape(row.number)}>
+              {row.place}
+            </button>
+          }
           "seconds" => "{clock_time(row.seconds)}"
           "kilometers_an_hour" => "{row.kilometers_an_hour.to_fixed(1)}"
           else => "{@table.cell_text(row, field)}"

@@ -1,6 +1,9 @@
 import json
-import test_tabs { BrowserTab, css, role, wait }
-import ./helpers { expect_every_tip_by_keyboard, finish, hold, number_in, open_game, start_route }
+import test_tabs { BrowserTab, becomes_true, css, role, wait }
+import ./helpers {
+  expect_every_tip_by_keyboard, figures, finish, hold, number_in, open_game, set_off_unguided,
+  start_route,
+}
 import ./rules/calls { Call }
 import ./rules/old_caller
 import ./rules/parade { Parade, clock_time }
@@ -88,7 +91,7 @@ test "a long list says that it scrolls, and on a phone it's whole and comes befo
   wait(2m)
   finish(tab)
   tab.resize(360, 740)
-  expect tab.has_text(css(".scrapes"), "Scroll for all 8 scrapes ↓")
+  expect tab.has_text(css(".scrapes"), "Scroll for all 8 ↓")
   tab.scroll_by(css(".ribbons"), 0.0, 2000.0)
   wait(1s)
   (list, buttons) = (tab.bounding_box(css(".scrapes")), tab.bounding_box(css("footer")))
@@ -102,6 +105,43 @@ test "a long list says that it scrolls, and on a phone it's whole and comes befo
   wait(1s)
   last = tab.bounding_box(css(".scrapes tr", showing: "Barn Road"))
   expect last.y + last.height <= list.y + list.height + 1.0
+}
+
+test "a scrape's pin or row opens the replay ten seconds before it" {
+  set_time_limit(5m)
+  tab = open_game()
+  set_off_unguided(tab, 1s)
+  wait(2m)
+  finish(tab)
+  tab.resize(390, 780)
+  (pin, row) = ("Watch scrape 3", "Goose Street, the flour cart")
+  for way in 0..6 {
+    match way {
+      0 => tab.click(pin)
+      1 => tab.tap(pin)
+      2 => tab.press_in(pin, "enter")
+      3 => tab.press_in(pin, "space")
+      4 => tab.press_in(row, "enter")
+      else => {
+        // Anywhere in the row will do.
+        tab.point_at(css(".scrapes tr", showing: row), 20.0, 10.0)
+        tab.pointer_down()
+        tab.pointer_up()
+      }
+    }
+
+    expect figures(tab, "#time, #scrapes") == ["0:58", "2"] and tab.is_visible("Pause")
+    tab.press("escape")
+  }
+
+  tab.click(row)
+  expect becomes_true(11s, () => figures(tab, "#scrapes") == ["3"])
+  expect figures(tab, "#time") == ["1:08"]
+  tab.press_in("Timeline", "end")
+  expect figures(tab, "#time") == ["2:03"] and tab.count(css(".route-map .scrape")) == 4
+  tab.type("Timeline", "2400")
+  expect figures(tab, "#time, #scrapes") == ["0:40", "0"]
+  expect tab.count(css(".route-map .scrape")) == 0
 }
 
 fn keys_for(call: Call) -> List<Text> {

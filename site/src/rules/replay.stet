@@ -1,8 +1,12 @@
 // Watching a recorded parade.
 import ./parade { Parade }
 import ./recording { Recording }
+import ./wagon { ticks_per_second }
 
 pub const fast_speed = 4
+
+// A scrape is watched from this long before it.
+const lead_up_ticks = 10 * ticks_per_second
 
 pub type Replay {
   pub readonly recording: Recording,
@@ -20,6 +24,11 @@ pub fn Replay.is_at_end(self) -> Bool { @moment.ticks == @recording.end() }
 // It stops at whichever end the tick is beyond.
 pub fn Replay.go_to(edit self, tick: Int) {
   @recording.wind(edit @moment, tick.clamp(0, @recording.end()))
+}
+
+// Scrapes are numbered from 1, as on the map.
+pub fn Replay.go_before_scrape(edit self, number: Int) {
+  @go_to(@recording.parade.scrapes.all[number - 1].first_tick - lead_up_ticks)
 }
 
 // Playing from the end starts over.

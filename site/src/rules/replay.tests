@@ -1,3 +1,4 @@
+import ./calls { Call }
 import ./helpers { hold_call, pull }
 import ./town { Town }
 
@@ -36,4 +37,15 @@ test "a jump stops at each end" {
   }
 
   expect reached == [0, 300, 401, 101, 0]
+}
+
+test "a scrape is watched from ten seconds before it, or from the start if that's nearer" {
+  var recording = Recording(Town(:mill))
+  hold_call(edit recording, Call { effort: :pull, side: :left }, 20 * 60)
+  (first, second) = (recording.parade.scrapes.all[0], recording.parade.scrapes.all[1])
+  var replay = Replay(recording)
+  replay.go_before_scrape(2)
+  expect replay.moment.ticks == second.first_tick - 600
+  replay.go_before_scrape(1)
+  expect first.first_tick < 600 and replay.moment.ticks == 0
 }
