@@ -17,6 +17,9 @@ const longest_frame = 250.0
 // The wagon rolls on into the harvest field for this long before the map is shown.
 const closing_ticks = 2 * ticks_per_second
 
+// The count before a parade that's taken over goes on.
+const count_ticks = 3 * ticks_per_second
+
 pub type Phase = title | playing | paused | finished(Report)
 
 pub var phase = Phase.title
@@ -30,6 +33,9 @@ var is_timeline_held = false
 
 // The moment that's on the screen.
 pub live current = if @watched is some(watched) { watched.moment } else { @recorded.parade }
+
+var count_ticks_left = 0
+pub live count = @count_ticks_left.ceil_div(ticks_per_second)
 
 // The report waits here while the wagon rolls on.
 var report_at_line: Report? = none
@@ -51,6 +57,7 @@ fn set_out(route: Route) {
   if route != @town.route { @town = Town(route) }
   @recorded = Recording(@town)
   @held = Held()
+  @count_ticks_left = 0
 }
 
 // A key that's let go during a pause is never heard of, so a pause lets go of them all.
@@ -83,6 +90,13 @@ pub fn watch_scrape(number: Int) {
 }
 
 pub fn stop_watching() { @watched = none }
+
+pub fn take_ropes() {
+  @recorded = @watched?.take_ropes() else return
+  @watched = none
+  @count_ticks_left = count_ticks
+  @phase = :playing
+}
 
 pub fn play_or_pause() {
   if edit @watched is some(watched) {
@@ -138,8 +152,13 @@ fn tick_behind_title() {
   if @recorded.parade.is_home() { set_out(@town.route) }
 }
 
-// The parade waits for the player's first call.
+// The parade waits for the count, and for the player's first call.
 fn tick() {
+  if @count_ticks_left > 0 {
+    @count_ticks_left -= 1
+    return
+  }
+
   if @recorded.end() == 0 and @held.is_empty() { return }
   @recorded.advance(@held.call())
   if @recorded.parade.is_home() { wind_up(@recorded.parade) }
@@ -148,8 +167,8 @@ fn tick() {
 // The record is saved at the line, since the player may leave before the map is shown.
 fn wind_up(parade: Parade) {
   if parade.finish_tick == parade.ticks {
-    outcome = Report(parade, @town)
-    @saved.change(it => it.add(outcome))
+    outcome = Report(parade, @town, @recorded.is_practice)
+    if not outcome.is_practice { @saved.change(it => it.add(outcome)) }
     @report_at_line = outcome
   } else if parade.finish_tick == parade.ticks - closing_ticks {
     @phase = :finished(@report_at_line.take() else panic("a parade that's home has been judged"))

@@ -48,7 +48,12 @@ view Buttons() {
 
 view Notices() {
   <div class="notices" aria-live="polite">
-    if game.watched is not none { <p class="mode">"Replay"</p> }
+    if game.watched is not none {
+      <p class="mode">"Replay"</p>
+    } else {
+      if game.recorded.is_practice { <p class="mode">"Practice"</p> }
+      if game.count > 0 { <p class="count">{game.count}</p> }
+    }
   </div>
 }
 

@@ -1,4 +1,5 @@
 import test_tabs { BrowserTab, becomes_true, css, open_blank_tab, role, wait }
+import ./rules/calls { Call }
 
 // A small window and a low frame rate keep a test quick, and the parade runs just the same.
 pub fn open_game(width: Int = 800, height: Int = 500) -> BrowserTab {
@@ -67,4 +68,23 @@ pub fn set_off_unguided(tab: BrowserTab, pulling: Duration) {
   tab.click("Miller's Lane")
   wait(1s)
   hold(tab, "up", pulling)
+}
+
+fn keys_for(call: Call) -> List<Text> {
+  effort: List<Text> = match call.effort {
+    :pull => ["up"]
+    :steady => []
+    :ease => ["down"]
+  }
+
+  if call.side == :straight { effort } else { effort + [call.side.name] }
+}
+
+// Lets go of some keys and holds others, so as to give a call.
+pub fn change_keys(tab: BrowserTab, edit held: List<Text>, call: Call) {
+  keys = keys_for(call)
+  for key in held.filter(key => not keys.has(key)) { tab.key_up(key) }
+  for key in keys.filter(key => not held.has(key)) { tab.key_down(key) }
+
+  held = keys
 }

@@ -54,6 +54,7 @@ test "a finished parade is watched to the line, and Escape returns to the same r
   tab.type("Timeline", "7300")
   wait(5s)
   expect figures(tab, "#time, #scrapes") == ["2:03", "4"] and tab.is_visible("Play")
+  expect tab.is_disabled("Take the ropes")
   tab.press("escape")
   expect tab.screen() == results
 }

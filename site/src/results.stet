@@ -27,6 +27,9 @@ pub view Results(report: Report) {
       <hgroup>
         <h1>"Harvest home!"</h1>
         <p>"{report.route.title}. {report.verdict()}"</p>
+        if report.is_practice {
+          <p class="practice">"This was practice, so it wins no ribbon and isn't saved."</p>
+        }
       </hgroup>
       <ul class="ribbons">
         for ribbon in Ribbon.all { <RibbonCard report={report} ribbon={ribbon}/> }
@@ -50,7 +53,13 @@ view RibbonCard(report: Report, ribbon: Ribbon) {
     <Icon name={icons.award}/>
     <strong>{figure_for(report, ribbon)}</strong>
     <small>
-      if report.has_won(ribbon) { "Won: {ribbon.title}" } else { "Missed: {ribbon.title}" }
+      if report.is_practice {
+        "No ribbon in practice"
+      } else if report.has_won(ribbon) {
+        "Won: {ribbon.title}"
+      } else {
+        "Missed: {ribbon.title}"
+      }
     </small>
   </li>
 }

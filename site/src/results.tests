@@ -1,7 +1,7 @@
 import json
 import test_tabs { BrowserTab, becomes_true, css, role, wait }
 import ./helpers {
-  expect_every_tip_by_keyboard, figures, finish, hold, number_in, open_game, set_off_unguided,
+  change_keys, expect_every_tip_by_keyboard, figures, finish, hold, number_in, open_game, set_off_unguided,
   start_route,
 }
 import ./rules/calls { Call }
@@ -144,16 +144,6 @@ test "a scrape's pin or row opens the replay ten seconds before it" {
   expect tab.count(css(".route-map .scrape")) == 0
 }
 
-fn keys_for(call: Call) -> List<Text> {
-  effort: List<Text> = match call.effort {
-    :pull => ["up"]
-    :steady => []
-    :ease => ["down"]
-  }
-
-  if call.side == :straight { effort } else { effort + [call.side.name] }
-}
-
 // Plays Miller's Lane as the old caller would, until a late swerve at the crowd beyond the finish.
 // Returns the same parade, worked out with no page, just after it has crossed the line.
 fn swerve_home(tab: BrowserTab) -> Parade {
@@ -164,11 +154,7 @@ fn swerve_home(tab: BrowserTab) -> Parade {
   wait(1s)
   while not parade.is_home() {
     call = if parade.ticks < 70 * 60 { old_caller.next_call(parade, town) } else { swerve }
-    keys = keys_for(call)
-    for key in held.filter(key => not keys.has(key)) { tab.key_up(key) }
-    for key in keys.filter(key => not held.has(key)) { tab.key_down(key) }
-
-    held = keys
+    change_keys(tab, edit held, call)
     wait(0.5s)
     for _ in 0..30 { parade.advance(call, town) }
   }

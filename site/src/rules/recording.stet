@@ -16,6 +16,7 @@ pub type Recording {
   pub readonly town: Town,
   pub readonly parade: Parade,
   pub readonly frames: List<Frame> = [],
+  pub readonly is_practice: Bool = false,
   snapshots: List<Frozen<Parade>>,
 }
 
@@ -56,6 +57,19 @@ pub fn Recording.wind(self, edit moment: Parade, tick: Int) {
 
 fn Recording.play_on(self, edit moment: Parade, tick: Int) {
   for index in moment.ticks..tick { moment.advance(@frames[index].call, @town) }
+}
+
+// The practice parade that goes on from one moment of this one.
+pub fn Recording.taken_over_at(self, tick: Int) -> Recording {
+  require 0 <= tick <= @end()
+
+  Recording {
+    town: @town,
+    parade: @parade_at(tick),
+    frames: @frames[..tick],
+    is_practice: true,
+    snapshots: @snapshots[..tick / snapshot_ticks + 1],
+  }
 }
 
 // A call that was held for some ticks on end.

@@ -63,3 +63,27 @@ test "a parade that hasn't set off has only its first moment" {
   expect recording.parade_at(0) == recording.parade
   expect recording.spells().is_empty() and recording.halt_ticks().is_empty()
 }
+
+test "taking over and giving the same calls makes the same recording, however often it's done" {
+  set_time_limit(2m)
+  town = Town(each(Route.all))
+  var rng = random.new(Int(town.route)), first = Recording(town)
+  for call in wild_calls(2000, edit rng) { first.advance(call) }
+
+  var again = copy first
+  for tick in [2000, 1234, 5 * snapshot_ticks, 5 * snapshot_ticks - 1, 0] {
+    again = again.taken_over_at(tick)
+    for frame in first.frames[tick..] { again.advance(frame.call) }
+
+    expect again == Recording { ..first, is_practice: true }
+  }
+}
+
+test "taking over drops what came later, and the new calls are the ones that are seen again" {
+  set_time_limit(2m)
+  var practice = unguided(1).taken_over_at(20 * 60)
+  hold_call(edit practice, pull, 400)
+  expect practice.halt_ticks().is_empty() and practice.parade.scrapes.all.is_empty()
+  expect practice.spells().map(spell => spell.ticks) == [60, 19 * 60, 400]
+  expect practice.parade_at(practice.end()) == practice.parade
+}

@@ -33,6 +33,9 @@ spec fn is_least_of(least: Int, earlier: Int?, latest: Int) -> Bool {
 }
 
 pub fn Records.add(edit self, report: Report) {
+  // Practice never changes a record or a ribbon.
+  proved require not report.is_practice
+
   claim @best(report.route) is some(best) and is_best_of(best, old @best(report.route), report)
   claim every other: Route {
     other == report.route or @best(other) == (old self).best(other)

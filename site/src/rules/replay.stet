@@ -41,6 +41,13 @@ pub fn Replay.pause(edit self) { @is_playing = false }
 
 pub fn Replay.switch_speed(edit self) { @is_fast = not @is_fast }
 
+// The ropes can be taken at any moment before the finish line.
+pub fn Replay.can_take_ropes(self) -> Bool { not @moment.is_home() }
+
+pub fn Replay.take_ropes(self) -> Recording? {
+  if @can_take_ropes() { @recording.taken_over_at(@moment.ticks) } else { none }
+}
+
 // One tick of the watcher's own time goes by.
 pub fn Replay.pass_tick(edit self) {
   if not @is_playing { return }

@@ -35,9 +35,10 @@ pub data Report {
   entries: List<Entry>,
   halts: List<Vector>,
   trail: List<Vector>,
+  is_practice: Bool = false,
 }
 
-pub fn Report.new(parade: Parade, town: Town) -> Report {
+pub fn Report.new(parade: Parade, town: Town, is_practice: Bool) -> Report {
   // A parade is judged as it crosses the finish line, and at no other time.
   proved require parade.finish_tick == parade.ticks
 
@@ -48,14 +49,16 @@ pub fn Report.new(parade: Parade, town: Town) -> Report {
       and identical(result.entries[index].place, scrape.start)
   }
 
-  // So is every stop, and a ribbon is won just when the parade earned it.
+  // So is every stop, and a ribbon is won just when an ordinary parade earned it.
   claim identical(result.halts, parade.marshal.halts)
   claim result.route == town.route and result.seconds == parade.seconds()
-  claim result.has_won(:unscratched) == parade.scrapes.all.is_empty()
-  claim result.has_won(:courteous) == parade.marshal.halts.is_empty()
+  claim result.is_practice == is_practice
+  claim result.has_won(:unscratched) == (not is_practice and parade.scrapes.all.is_empty())
+  claim result.has_won(:courteous) == (not is_practice and parade.marshal.halts.is_empty())
   claim if parade.finish_tick is some(crossed) {
     result.seconds == crossed / ticks_per_second
-      and result.has_won(:punctual) == (crossed < town.route.bell_seconds * ticks_per_second)
+      and result.has_won(:punctual)
+        == (not is_practice and crossed < town.route.bell_seconds * ticks_per_second)
   }
 
   var entries = List<Entry>()
@@ -67,6 +70,7 @@ pub fn Report.new(parade: Parade, town: Town) -> Report {
     entries,
     halts: parade.marshal.halts,
     trail: parade.trail + [parade.wagon().center],
+    is_practice,
   }
 }
 
@@ -97,6 +101,7 @@ fn free_place(place: Vector, away: Vector, earlier: [Entry]) -> Vector {
 }
 
 pub fn Report.has_won(self, ribbon: Ribbon) -> Bool {
+  if @is_practice { return false }
   match ribbon {
     :unscratched => @entries.is_empty()
     :punctual => @seconds < @route.bell_seconds

@@ -13,6 +13,10 @@ test "the bell on Miller's Lane rings as the clock turns to 1:25" {
   expect ribbons(report_of(84, 1)) == [:unscratched, :punctual]
 }
 
+test "practice wins no ribbon" {
+  expect ribbons(Report { ..report_of(84, 0), is_practice: true }) == []
+}
+
 test "a wagon that's dragged along the left wall has a pin for each house, and none is hidden" {
   set_time_limit(2m)
   town = Town(:mill)
@@ -20,7 +24,7 @@ test "a wagon that's dragged along the left wall has a pin for each house, and n
   while parade.station < 90.0 { parade.advance(Call { effort: :steady, side: :left }, town) }
   while not parade.is_home() { parade.advance(old_caller.next_call(parade, town), town) }
 
-  report = Report(parade, town)
+  report = Report(parade, town, false)
   expect report.entries.size >= 6 and not report.has_won(:unscratched)
   for entry in report.entries {
     // Miller's Lane runs north, with its left wall 10 meters to the west.
