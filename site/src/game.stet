@@ -1,8 +1,9 @@
 // The state of the page, and everything that changes it.
 import storage
+import ./ghosts
 import ./rules/controls { Control, Held, Holder }
+import ./rules/ghost { Ghost }
 import ./rules/old_caller
-import ./rules/parade { Parade }
 import ./rules/recording { Recording }
 import ./rules/records { Records }
 import ./rules/replay { Replay }
@@ -161,14 +162,20 @@ fn tick() {
 
   if @recorded.end() == 0 and @held.is_empty() { return }
   @recorded.advance(@held.call())
-  if @recorded.parade.is_home() { wind_up(@recorded.parade) }
+  if @recorded.parade.is_home() { wind_up(@recorded) }
 }
 
-// The record is saved at the line, since the player may leave before the map is shown.
-fn wind_up(parade: Parade) {
+// The record and the ghost are saved at the line, since the player may leave before the map is
+// shown. The record goes first, in case there's no room for both.
+fn wind_up(finished: Recording) {
+  parade = finished.parade
   if parade.finish_tick == parade.ticks {
-    outcome = Report(parade, @town, @recorded.is_practice)
-    if not outcome.is_practice { @saved.change(it => it.add(outcome)) }
+    outcome = Report(parade, @town, finished.is_practice)
+    if not finished.is_practice {
+      @saved.change(it => it.add(outcome))
+      ghosts.save_if_faster(outcome.route, Ghost(finished))
+    }
+
     @report_at_line = outcome
   } else if parade.finish_tick == parade.ticks - closing_ticks {
     @phase = :finished(@report_at_line.take() else panic("a parade that's home has been judged"))

@@ -4,7 +4,7 @@ import ./helpers {
   watch_from_pause,
 }
 import ./rules/calls { Call }
-import ./rules/parade { clock_time }
+import ./rules/parade { Parade, clock_time }
 
 with test_tabs
 
@@ -73,7 +73,7 @@ test "practice that gives the same calls ends the same way, and says that it was
   wait(2m)
   finish(tab)
   scrapes = figures(tab, ".scrapes td")
-  expect tab.count(css(".practice")) == 0
+  expect tab.count(css(".caveat")) == 0
   tab.click("Watch it back")
   take_ropes_at(tab, 52)
   wait(3.4s)
@@ -115,6 +115,7 @@ test "clean practice has a clean map of the whole way, but wins nothing and save
   wait(2m)
   finish(tab)
   before = all_saved(tab)
+  expect before.map(item => item.0) == ["ghost-mill", "records"]
   tab.click("Watch it back")
   parade = steer_home(tab)
   finish(tab)

@@ -1,5 +1,7 @@
+import json
 import test_tabs { BrowserTab, becomes_true, css, open_blank_tab, role, wait }
 import ./rules/calls { Call }
+import ./rules/ghost { Ghost }
 
 // A small window and a low frame rate keep a test quick, and the parade runs just the same.
 pub fn open_game(width: Int = 800, height: Int = 500) -> BrowserTab {
@@ -87,4 +89,8 @@ pub fn change_keys(tab: BrowserTab, edit held: List<Text>, call: Call) {
   for key in keys.filter(key => not held.has(key)) { tab.key_down(key) }
 
   held = keys
+}
+
+pub fn saved_ghost(tab: BrowserTab) -> Ghost? {
+  json.try_decode<Ghost>(try tab.stored(:local, "ghost-mill"))
 }

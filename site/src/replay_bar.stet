@@ -20,7 +20,11 @@ pub view ReplayBar(watched: Replay) {
       </button>
       <button aria-pressed={watched.is_fast} on.click={game.switch_speed()}>"{fast_speed}×"</button>
       <small>"← → move five seconds"</small>
-      <button class="primary end" disabled={not watched.can_take_ropes()} on.click={game.take_ropes()}>
+      <button
+        class="primary end"
+        disabled={not watched.can_take_ropes()}
+        on.click={game.take_ropes()}
+      >
         "Take the ropes"
       </button>
       <button on.click={game.stop_watching()}>"Leave"</button>

@@ -1,7 +1,9 @@
 import test_tabs { BrowserTab, css, open_blank_tab, role, wait }
 import ./helpers {
-  figures, finish, hold, open_game, set_off_unguided, start_route, watch_from_pause,
+  figures, finish, hold, open_game, saved_ghost, set_off_unguided, start_route, watch_from_pause,
 }
+import ./rules/ghost { Ghost }
+import ./rules/helpers as parades { unguided }
 
 with test_tabs
 
@@ -77,6 +79,7 @@ test "a parade that's watched from its pause carries on as it would have, and co
   expect figures(tab, ".ribbons strong") == ["4 scrapes", "2:03 of 1:25", "2 stops"]
   tab.reload()
   expect figures(tab, "nav small")[0] == "Best time 2:03. Fewest scrapes 4."
+  expect saved_ghost(tab) == Ghost(unguided(1))
 }
 
 test "a replay plays, pauses and runs fast, and the arrows move five seconds up to each end" {

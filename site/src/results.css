@@ -22,7 +22,7 @@ figcaption .halt::before { background: #23283a }
 .account { flex: 0 1 31rem; display: grid; gap: 1.1rem; min-width: 0 }
 h1 { margin: 0; font-size: clamp(1.8rem, 4vw, 3rem); color: var(--gold) }
 hgroup p { margin: 0.2rem 0 0; font-size: 1.05rem; color: var(--cream) }
-hgroup .practice { font-weight: 700; color: var(--gold) }
+hgroup .caveat { font-weight: 700; color: var(--gold) }
 
 .ribbons { display: grid; grid-template-columns: repeat(3, 1fr); gap: 0.6rem; margin: 0; padding: 0 }
 

@@ -4,6 +4,7 @@ import icons { Icon }
 import extra/data_table
 import extra/zoomable { Zoomable }
 import ./game
+import ./ghosts
 import ./maps { ScrapeMap }
 import ./rules/parade { clock_time }
 import ./rules/report { Entry, Report, Ribbon }
@@ -28,7 +29,9 @@ pub view Results(report: Report) {
         <h1>"Harvest home!"</h1>
         <p>"{report.route.title}. {report.verdict()}"</p>
         if report.is_practice {
-          <p class="practice">"This was practice, so it wins no ribbon and isn't saved."</p>
+          <p class="caveat">"This was practice, so it wins no ribbon and isn't saved."</p>
+        } else if ghosts.has_failed(report.route) {
+          <p class="caveat">"This parade couldn't be saved as your ghost."</p>
         }
       </hgroup>
       <ul class="ribbons">

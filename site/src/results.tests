@@ -1,8 +1,8 @@
 import json
 import test_tabs { BrowserTab, becomes_true, css, role, wait }
 import ./helpers {
-  change_keys, expect_every_tip_by_keyboard, figures, finish, hold, number_in, open_game, set_off_unguided,
-  start_route,
+  change_keys, expect_every_tip_by_keyboard, figures, finish, hold, number_in, open_game,
+  saved_ghost, set_off_unguided, start_route,
 }
 import ./rules/calls { Call }
 import ./rules/old_caller
@@ -185,6 +185,7 @@ test "a parade that's left as soon as it's home keeps its record" {
   // It's already saved, so no way of leaving can lose it.
   saved = json.decode<Records>(tab.stored(:local, "records") else "\{}")
   expect saved.mill == Best { seconds: parade.seconds(), scrapes: 0, ribbons: Ribbon.all }
+  expect saved_ghost(tab)?.ticks == parade.finish_tick
   tab.press("escape")
   tab.click("Choose a route")
   expect tab.texts(css("nav small"))[0]

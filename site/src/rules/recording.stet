@@ -2,14 +2,15 @@
 import ./calls { Call }
 import ./parade { Parade }
 import ./town { Town }
-import ./wagon { ticks_per_second }
+import ./wagon { Wagon, ticks_per_second }
 
 // A parade always goes the same way for the same calls, so any moment can be worked out from the
 // snapshot before it. This is the most ticks that that takes.
 const snapshot_ticks = 3 * ticks_per_second
 
-// The call that was given in one tick, and how many marshal's stops there had been by its end.
-pub data Frame { call: Call, halts: Int }
+// The call that was given in one tick, and how things stood at its end. `halts` counts the
+// marshal's stops, and `furthest_leg` is the position of the furthest street that had been entered.
+pub data Frame { call: Call, wagon: Wagon, halts: Int, furthest_leg: Int }
 
 // `parade` is the latest moment. It rolls on beyond the finish line, but the frames end there.
 pub type Recording {
@@ -28,11 +29,19 @@ pub fn Recording.new(take town: Town) -> Recording {
 // The last moment that can be seen again.
 pub fn Recording.end(self) -> Int { @frames.size }
 
+fn Recording.furthest_leg(self) -> Int { @frames.last()?.furthest_leg else 0 }
+
 pub fn Recording.advance(edit self, call: Call) {
   was_home = @parade.is_home()
   @parade.advance(call, @town)
   if was_home { return }
-  @frames.push(Frame { call, halts: @parade.marshal.halts.size })
+  @frames.push(Frame {
+    call,
+    wagon: @parade.wagon(),
+    halts: @parade.marshal.halts.size,
+    furthest_leg: max(@furthest_leg(), @town.street.mark_at(@parade.station).leg),
+  })
+
   if @frames.size % snapshot_ticks == 0 { @snapshots.push(Frozen.of(@parade)) }
 }
 
@@ -96,4 +105,13 @@ pub fn Recording.halt_ticks(self) -> List<Int> {
   }
 
   found
+}
+
+// The time on the clock, in ticks, as each street after the first was first entered.
+pub fn Recording.entries(self) -> List<Int> {
+  List.filled_by(@furthest_leg(), leg => @frames.partition_point(it => it.furthest_leg <= leg) + 1)
+}
+
+pub fn Recording.wagon_at(self, tick: Int) -> Wagon {
+  if tick == 0 { @snapshots[0].wagon() } else { @frames[tick - 1].wagon }
 }
