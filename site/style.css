@@ -26,3 +26,4 @@ dialog h2 { font: 700 1.6rem var(--font-heading); color: var(--gold) }
 dialog.pause { width: 21rem; text-align: center }
 dialog.pause .stack { --gap: 0.6rem; margin-top: 1rem }
 dialog.pause button { width: 100% }
+dialog.pause label { display: flex; justify-content: center; min-height: 2.25rem; align-items: center }

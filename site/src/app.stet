@@ -3,6 +3,7 @@ import widgets/dialog
 import widgets/tooltips { Tooltips }
 import ./game
 import ./gauges { Gauges }
+import ./ghosts
 import ./maps { RouteMap }
 import ./pad { Pad }
 import ./replay_bar { ReplayBar }
@@ -87,6 +88,15 @@ view PauseMenu() {
       <button disabled={game.recorded.end() == 0} on.click={game.watch()}>"Watch it back"</button>
       <button on.click={game.start(game.town.route)}>"Start again"</button>
       <button on.click={game.show_title()}>"Choose a route"</button>
+      <label>
+        <input
+          type="checkbox"
+          role="switch"
+          checked={ghosts.are_shown}
+          on.change={ghosts.show(checked)}
+        />
+        "Show the ghost"
+      </label>
     </div>
   </dialog.Dialog>
 }

@@ -35,6 +35,15 @@ var is_timeline_held = false
 // The moment that's on the screen.
 pub live current = if @watched is some(watched) { watched.moment } else { @recorded.parade }
 
+// The ghost that's being raced. The saved one may change meanwhile, as it does at the line.
+pub var rival: Ghost? = none
+
+pub live ghost_wagon = if ghosts.are_shown and @watched is none and @phase != :title {
+  @rival?.wagon_at(@recorded.parade.ticks)
+} else {
+  none
+}
+
 var count_ticks_left = 0
 pub live count = @count_ticks_left.ceil_div(ticks_per_second)
 
@@ -46,6 +55,7 @@ pub live best_so_far = @saved.value
 
 pub fn start(route: Route) {
   set_out(route)
+  @rival = ghosts.saved_for(route)
   @phase = :playing
 }
 
@@ -95,6 +105,7 @@ pub fn stop_watching() { @watched = none }
 pub fn take_ropes() {
   @recorded = @watched?.take_ropes() else return
   @watched = none
+  @rival = ghosts.saved_for(@town.route)
   @count_ticks_left = count_ticks
   @phase = :playing
 }

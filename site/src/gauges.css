@@ -36,7 +36,7 @@ dd.late { color: #ff9b85 }
 .notices p { margin: 0; padding: 0.3rem 0.9rem; font: 700 1.2rem var(--font-heading); text-align: center }
 .notices .mode { border-radius: var(--radius); color: var(--ink); background: var(--gold) }
 
-.notices .count { position: fixed; top: 28%; left: 50%; width: 6rem; padding: 0; translate: -50%; border-radius: 50%; font-size: 3.5rem; line-height: 6rem; color: var(--gold); background: var(--panel) }
+.notices .count { position: fixed; top: 55%; left: 50%; width: 4.5rem; padding: 0; translate: -50%; border-radius: 50%; font-size: 3rem; line-height: 4.5rem; color: var(--gold); background: var(--panel) }
 
 .ropes {
   position: fixed;

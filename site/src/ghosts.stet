@@ -8,6 +8,11 @@ live mill = storage.slot<Ghost?>("ghost-mill", none, shows_notice: false)
 live market = storage.slot<Ghost?>("ghost-market", none, shows_notice: false)
 live chapel = storage.slot<Ghost?>("ghost-chapel", none, shows_notice: false)
 
+live hidden = storage.slot("ghost-hidden", false)
+pub live are_shown = not @hidden.value
+
+pub fn show(is_shown: Bool) { @hidden.set(not is_shown) }
+
 pub fn saved_for(route: Route) -> Ghost? {
   found = try match route {
     :mill => @mill.value

@@ -1,5 +1,8 @@
-import test_tabs { BrowserTab, css, wait }
-import ./helpers { figures, finish, open_game, saved_ghost, set_off_unguided }
+import json
+import test_tabs { BrowserTab, TestColor, css, role, wait }
+import ./helpers {
+  figures, finish, hold, number_in, open_game, saved_ghost, set_off_unguided, watch_from_pause,
+}
 import ./rules/helpers as parades { unguided }
 
 with test_tabs
@@ -11,6 +14,92 @@ fn run_unguided(tab: BrowserTab, pulling: Duration) {
   set_off_unguided(tab, pulling)
   wait(105s)
   finish(tab)
+}
+
+fn open_with_ghost(saved: Str) -> BrowserTab {
+  tab = open_game()
+  tab.store(:local, "records", old_record)
+  tab.store(:local, "ghost-mill", saved)
+  tab.reload()
+  tab
+}
+
+fn ghosts_on_map(tab: BrowserTab) -> Int { tab.count(css(".route-map .rival")) }
+
+// A strip of the picture over the nearer haulers, once it has been painted afresh.
+fn picture_ahead(tab: BrowserTab) -> List<TestColor> {
+  wait(0.4s)
+  List.filled_by(8, row => {
+    tab.color_at(role(:img, "The wagon and its haulers"), 400.0, F64(150 + row * 8))
+  })
+}
+
+test "the ghost goes by the clock, in practice too, but isn't in a replay or on another route" {
+  set_time_limit(3m)
+  faster = unguided(10)
+  tab = open_with_ghost(json.encode(Ghost(faster)))
+  tab.click("Miller's Lane")
+  wait(3s)
+  expect number_in(tab, ".rival", "cy") == -20.0
+  hold(tab, "up", 1s)
+  wait(12s)
+  expect number_in(tab, ".rival", "cy").is_near(faster.wagon_at(13 * 60).center.y, 0.02)
+  watch_from_pause(tab)
+  tab.type("Timeline", "500")
+  expect ghosts_on_map(tab) == 0
+  tab.click("Take the ropes")
+  wait(2s)
+  expect number_in(tab, ".rival", "cy").is_near(faster.wagon_at(500).center.y, 0.02)
+  tab.press("escape")
+  tab.click("Choose a route")
+  tab.click("Chapel Hill")
+  expect ghosts_on_map(tab) == 0
+}
+
+test "a switch hides the ghost from the picture and the map, and is remembered" {
+  set_time_limit(3m)
+  tab = open_with_ghost(json.encode(Ghost(unguided(10))))
+  tab.click("Miller's Lane")
+  hold(tab, "up", 1s)
+  wait(12s)
+  tab.press("escape")
+  haunted = picture_ahead(tab)
+  expect ghosts_on_map(tab) == 1
+  tab.click("Show the ghost")
+  plain = picture_ahead(tab)
+  expect ghosts_on_map(tab) == 0 and plain != haunted
+  tab.press_in("Show the ghost", "space")
+  expect picture_ahead(tab) == haunted
+
+  // The same moment of the replay looks as it does with no ghost.
+  tab.click("Watch it back")
+  tab.press_in("Timeline", "end")
+  expect picture_ahead(tab) == plain
+  tab.press("escape")
+  tab.click("Show the ghost")
+  tab.reload()
+  tab.click("Miller's Lane")
+  tab.press("escape")
+  expect ghosts_on_map(tab) == 0 and not tab.is_checked("Show the ghost")
+}
+
+test "a damaged ghost leaves the record as it was, and the route plays with no ghost" {
+  set_time_limit(3m)
+  whole = json.encode(Ghost(unguided(1)))
+  tab = open_with_ghost(whole)
+  for damaged in [
+    whole.first_bytes(500),
+    whole.replace(`"ticks":`, `"ticks":1`),
+    whole.replace(`"entries":[`, `"entries":[1,`),
+    whole.replace(`"x":0,`, `"x":1e999,`),
+  ] {
+    tab.store(:local, "ghost-mill", damaged)
+    tab.reload()
+    expect figures(tab, "nav small")[0] == "Best time 1:15. Fewest scrapes 0."
+    tab.click("Miller's Lane")
+    hold(tab, "up", 1.6s)
+    expect figures(tab, "#time") == ["0:01"] and ghosts_on_map(tab) == 0
+  }
 }
 
 test "a record from before there were ghosts stays, and a slower parade becomes the ghost" {

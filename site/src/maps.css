@@ -15,6 +15,7 @@ text { text-anchor: middle; dominant-baseline: central }
 .route { stroke: #6d5560; stroke-width: 18 }
 .haulers { stroke: var(--cream); stroke-width: 7 }
 .goal { fill: none; stroke: var(--gold); stroke-width: 4 }
+.rival { fill: rgb(245 189 58 / 0.3); stroke: var(--cream); stroke-width: 2 }
 .wagon { fill: var(--gold); stroke: var(--ink); stroke-width: 2 }
 
 .scrape-map { display: block; width: 100%; background: #ecdcb4 }

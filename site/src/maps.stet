@@ -46,6 +46,9 @@ pub view RouteMap() {
     for index, scrape in game.current.scrapes.all key index {
       <circle class="scrape" cx={scrape.start.x} cy={scrape.start.y} r="4"/>
     }
+    if game.ghost_wagon is some(rival) {
+      <circle class="rival" cx={rival.center.x} cy={rival.center.y} r="11"/>
+    }
     <circle class="wagon" cx={@cart.center.x} cy={@cart.center.y} r="9"/>
   </svg>
 }

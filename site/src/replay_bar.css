@@ -37,4 +37,5 @@ input::-moz-range-thumb { box-sizing: border-box; width: var(--thumb); height: 2
 
 @media (max-width: 760px) {
   .replay { left: var(--margin) }
+  button:not(.icon) { padding-inline: 0.55rem }
 }

@@ -134,14 +134,14 @@ test "on a phone, a replay fits without overlapping, and a finger drags its time
   set_time_limit(2m)
   tab = open_blank_tab()
   tab.add_touch_screen()
-  tab.resize(360, 700)
+  tab.resize(320, 640)
   tab.set_frame_rate(5)
   tab.visit("/")
   short_replay(tab)
   boxes = tab.bounding_boxes(css("header, .route-map, .ropes, .advice p, .mode, .replay"))
   expect boxes.size == 6 and not tab.overflows_horizontally(css(".replay, .replay .row"))
   for index, box in boxes {
-    expect 0.0 <= box.x and box.x + box.width <= 360.0 and box.y + box.height <= 700.0
+    expect 0.0 <= box.x and box.x + box.width <= 320.0 and box.y + box.height <= 640.0
     expect not boxes[..index].any(other => other.overlaps(box))
   }
 

@@ -7,12 +7,20 @@ import ./picture/figures { Sheet }
 import ./picture/scene
 import ./picture/scenery { Scenery }
 import ./rules/routes { Route }
+import ./rules/wagon { Wagon }
 
 // More pixels than this cost frames, and add little.
 const most_pixels = 3_500_000.0
 
 // Everything that the picture depends on. While this stays the same, it needn't be painted again.
-data Shot { route: Route, ticks: Int, is_title: Bool, screen: Screen, pixel_ratio: F64 }
+data Shot {
+  route: Route,
+  ticks: Int,
+  ghost: Wagon?,
+  is_title: Bool,
+  screen: Screen,
+  pixel_ratio: F64,
+}
 
 pub view Stage() {
   <canvas
@@ -32,7 +40,8 @@ fn keep_painted(canvas: HTMLCanvasElement) {
     if painted == shot { continue }
     if scenery.route != shot.route { scenery = Scenery(game.town) }
     fit(canvas, pen, shot)
-    scene.paint(Brush { pen, camera: camera_for(shot) }, sheet, scenery, game.town, game.current)
+    brush = Brush { pen, camera: camera_for(shot) }
+    scene.paint(brush, sheet, scenery, game.town, game.current, shot.ghost)
     painted = shot
   }
 }
@@ -43,6 +52,7 @@ fn current_shot() -> Shot {
   Shot {
     route: game.town.route,
     ticks: game.current.ticks,
+    ghost: game.ghost_wagon,
     is_title: game.phase == :title,
     screen: Screen { width: F64(width), height: F64(height) },
     pixel_ratio: min(window.device_pixel_ratio, sharpest),

@@ -4,6 +4,7 @@ import ../rules/parade { Parade }
 import ../rules/quad { Quad }
 import ../rules/town { Town }
 import ../rules/vector { Vector }
+import ../rules/wagon { Wagon }
 import ./brush { Brush }
 import ./camera { Point }
 import ./crowd
@@ -14,8 +15,16 @@ import ./tower
 
 const grass = "#98a05a"
 const shade = "rgb(62 38 84 / 0.26)"
+const ghost_opacity = 0.3
 
-pub fn paint(brush: Brush, sheet: Sheet, scenery: Scenery, town: Town, parade: Parade) {
+pub fn paint(
+  brush: Brush,
+  sheet: Sheet,
+  scenery: Scenery,
+  town: Town,
+  parade: Parade,
+  ghost: Wagon?,
+) {
   (pen, camera) = (brush.pen, brush.camera)
   pen.line_cap = :round
   pen.line_join = :round
@@ -29,7 +38,7 @@ pub fn paint(brush: Brush, sheet: Sheet, scenery: Scenery, town: Town, parade: P
   paint_shadows(brush, scenery.shadows, parade)
   for line in parade.ropes { crowd.paint_rope(brush, line) }
 
-  paint_upright(brush, sheet, scenery, town, parade)
+  paint_upright(brush, sheet, scenery, town, parade, ghost)
   flourishes.paint_splinters(brush, parade)
   paint_haze(brush)
   flourishes.paint_call_fronts(brush, parade)
@@ -54,13 +63,24 @@ fn paint_shadows(brush: Brush, shadows: [List<Vector>], parade: Parade) {
 }
 
 // The numbers are positions in lists.
-type Upright = model(Int) | person(Int) | wagon
+type Upright = model(Int) | person(Int) | wagon | ghost(Wagon)
 
 // Whatever stands up is painted from the furthest to the nearest.
-fn paint_upright(brush: Brush, sheet: Sheet, scenery: Scenery, town: Town, parade: Parade) {
+fn paint_upright(
+  brush: Brush,
+  sheet: Sheet,
+  scenery: Scenery,
+  town: Town,
+  parade: Parade,
+  ghost: Wagon?,
+) {
   camera = brush.camera
   people = crowd.haulers(parade) + crowd.onlookers(parade, town, camera)
   var queue = List<(F64, Upright)>()
+  if ghost is some(cart) and camera.sees(cart.center, tower.height) {
+    queue.push((cart.center.distance_to(camera.foot), :ghost(cart)))
+  }
+
   queue.push((parade.wagon().center.distance_to(camera.foot), :wagon))
   for index, model in scenery.standing {
     if camera.sees(model.center, model.radius) {
@@ -79,6 +99,7 @@ fn paint_upright(brush: Brush, sheet: Sheet, scenery: Scenery, town: Town, parad
     match upright {
       :model(index) => brush.paint(scenery.standing[index])
       :wagon => paint_wagon(brush, parade)
+      :ghost(cart) => paint_ghost(brush, cart)
       :person(index) => {
         person = people[index]
         sheet.stamp(brush.pen, person.figure, camera.project(Point { ground: person.place }))
@@ -92,6 +113,13 @@ fn paint_wagon(brush: Brush, parade: Parade) {
   is_halting = parade.marshal.is_halting
   brush.paint(tower.build(parade.wagon(), sway, parade.station, is_halting, brush.camera.foot))
   flourishes.paint_ribbons(brush, parade)
+}
+
+// It keeps the wagon's own colors, since a tint over the haulers could be taken for a call.
+fn paint_ghost(brush: Brush, cart: Wagon) {
+  brush.pen.global_alpha = ghost_opacity
+  brush.paint(tower.build(cart, Vector {}, 0.0, false, brush.camera.foot))
+  brush.pen.global_alpha = 1.0
 }
 
 // The distance fades into the evening light.
