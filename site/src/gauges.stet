@@ -5,6 +5,7 @@ import ./picture/colors
 import ./rules/advice
 import ./rules/parade { clock_time }
 import ./rules/rope { hauler_count }
+import ./rules/splits
 import ./sound { SoundButton }
 
 pub view Gauges() {
@@ -47,11 +48,14 @@ view Buttons() {
 }
 
 view Notices() {
+  live lead = if game.rival is some(rival) { splits.recent_lead(game.recorded, rival) } else { none }
+
   <div class="notices" aria-live="polite">
     if game.watched is not none {
       <p class="mode">"Replay"</p>
     } else {
       if game.recorded.is_practice { <p class="mode">"Practice"</p> }
+      if @lead is some(lead) { <p class="panel lead">{splits.lead_words(lead)}</p> }
       if game.count > 0 { <p class="count">{game.count}</p> }
     }
   </div>

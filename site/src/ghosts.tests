@@ -108,9 +108,47 @@ test "a record from before there were ghosts stays, and a slower parade becomes 
   tab.store(:local, "records", old_record)
   tab.reload()
   run_unguided(tab, 1s)
+  expect figures(tab, ".streets tr")
+    == ["Street Time", "Miller's Lane 38.2 s", "Goose Street 49.4 s", "Barn Road 36.2 s"]
   expect tab.stored(:local, "records") == old_record
   expect saved_ghost(tab) == Ghost(unguided(1))
   expect tab.stored_keys(:local) == ["ghost-mill", "records"]
+}
+
+test "a faster parade is told its lead, is listed against the ghost it raced, and takes its place" {
+  set_time_limit(8m)
+  tab = open_with_ghost(json.encode(Ghost(unguided(1))))
+  set_off_unguided(tab, 10s)
+  wait(20s)
+  expect figures(tab, "h1, .lead") == ["Miller's Lane"]
+  wait(1s)
+  expect figures(tab, "h1, .lead") == ["Goose Street", "7.9 s ahead of the ghost"]
+  watch_from_pause(tab)
+  tab.press_in("Timeline", "end")
+  expect figures(tab, "h1, .lead") == ["Goose Street"]
+  tab.click("Leave")
+  tab.click("Carry on")
+  wait(4s)
+  expect figures(tab, "h1, .lead") == ["Goose Street"]
+  wait(46s)
+  expect figures(tab, "h1, .lead") == ["Barn Road", "8.0 s ahead of the ghost"]
+  finish(tab)
+  expect figures(tab, ".ribbons strong") == ["5 scrapes", "1:56 of 1:25", "2 stops"]
+  expect figures(tab, ".streets tbody tr") == [
+    "Miller's Lane 30.3 s Gained 7.9 s",
+    "Goose Street 49.3 s Gained 0.1 s",
+    "Barn Road 36.9 s Lost 0.6 s",
+  ]
+  tab.resize(320, 640)
+  expect not tab.overflows_horizontally(css(".results, .listing, td, th, th *"))
+
+  // Raced with a ghost, it went just as it does with none.
+  faster = Ghost(unguided(10))
+  tab.reload()
+  expect saved_ghost(tab) == faster
+  run_unguided(tab, 1s)
+  expect figures(tab, ".streets tbody tr")[0] == "Miller's Lane 38.2 s Lost 7.9 s"
+  expect saved_ghost(tab) == faster
 }
 
 test "a ghost that there's no room for doesn't cost the record" {

@@ -8,6 +8,7 @@
   gap: clamp(1rem, 3vw, 2.5rem);
   padding: var(--padding);
   overflow-y: auto;
+  scrollbar-color: var(--gold) transparent;
   background: rgb(36 20 28 / 0.86);
   backdrop-filter: blur(10px);
 }
@@ -47,13 +48,14 @@ hgroup .caveat { font-weight: 700; color: var(--gold) }
 .listing :global(table) { min-width: 0 !important }
 .listing :global(:is(th, td)) { height: 2rem; padding: 0.2rem 0.5rem }
 .listing :global(th button) { margin: 0; padding: 0; gap: 0 }
-.listing button { text-align: start; white-space: normal }
+.listing button { text-align: start; white-space: normal; scroll-margin-bottom: 7rem }
 .scrapes b { color: var(--gold) }
 .scrapes p { display: flex; flex-wrap: wrap; justify-content: space-between; column-gap: 1rem; margin: 0 0 0.3rem; font-size: 0.85rem; color: var(--faded) }
-.long .listing { max-height: 15.2rem; overflow-y: scroll; scrollbar-color: var(--gold) transparent }
+.long .listing { max-height: 15.2rem; overflow-y: scroll }
 
 /* The buttons stay in view, so that giving one the focus doesn't scroll the map away. */
-footer { position: sticky; bottom: calc(-1 * var(--padding)); z-index: 3; padding: 0.5rem; border-radius: var(--radius); background: var(--ink) }
+footer { --gap: 0.35rem; position: sticky; bottom: calc(-1 * var(--padding)); z-index: 3; padding: 0.5rem; border-radius: var(--radius); background: var(--ink); box-shadow: 0 -0.6rem 0.8rem rgb(0 0 0 / 0.5) }
+footer button { flex: auto; padding-inline: 0.5rem; font-size: 0.85rem }
 footer button:not(.primary) { border: 1px solid var(--edge); color: var(--cream); background: none }
 
 @media (max-width: 760px) and (orientation: portrait) {

@@ -8,6 +8,7 @@ import ./ghosts
 import ./maps { ScrapeMap }
 import ./rules/parade { clock_time }
 import ./rules/report { Entry, Report, Ribbon }
+import ./rules/splits
 
 // A longer list of scrapes scrolls, and results.css cuts it off partway through the next row.
 const rows_in_view = 6
@@ -37,6 +38,7 @@ pub view Results(report: Report) {
       <ul class="ribbons">
         for ribbon in Ribbon.all { <RibbonCard report={report} ribbon={ribbon}/> }
       </ul>
+      <StreetTable/>
       if not report.entries.is_empty() { <ScrapeTable entries={report.entries}/> }
       <WhatNext report={report}/>
     </div>
@@ -65,6 +67,26 @@ view RibbonCard(report: Report, ribbon: Ribbon) {
       }
     </small>
   </li>
+}
+
+view StreetTable() {
+  live columns = [
+    data_table.column("street", "Street", sortable: false),
+    data_table.column("ticks", "Time", sortable: false),
+    data_table.column("gain", "Vs. the ghost", sortable: false, hidden: game.rival is none),
+  ]
+  live rows = splits.splits_of(game.recorded, game.rival)
+  live table = data_table.table(@rows, row => row.street, @columns)
+
+  <data_table.Table table={@table} label="Streets" cards={false} class="listing streets">
+    view cell(row, field) {
+      match field {
+        "street" => "{row.street}"
+        "ticks" => "{splits.in_seconds(row.ticks)}"
+        else => if row.gain is some(gain) { "{splits.gain_words(gain)}" }
+      }
+    }
+  </data_table.Table>
 }
 
 data Row { number: Int, seconds: Int, place: Text, kilometers_an_hour: F64 }

@@ -45,7 +45,7 @@ test "an unguided parade ends with each of its scrapes on the map and in the lis
     expect number_in(tab, dot, "cx").is_near(scrape.start.x, 0.05)
     expect number_in(tab, dot, "cy").is_near(scrape.start.y, 0.05)
     block = town.blocks[scrape.block]
-    expect tab.texts(css("tbody tr[aria-rowindex='{index + 2}'] td")) == [
+    expect tab.texts(css(".scrapes tbody tr[aria-rowindex='{index + 2}'] td")) == [
       "{index + 1}",
       "{town.legs[block.leg].name}, {block.name}",
       clock_time(scrape.first_tick / 60),
