@@ -48,7 +48,11 @@ view Buttons() {
 }
 
 view Notices() {
-  live lead = if game.rival is some(rival) { splits.recent_lead(game.recorded, rival) } else { none }
+  live lead = if game.rival is some(rival) {
+    splits.recent_lead(game.recorded, rival)
+  } else {
+    none
+  }
 
   <div class="notices" aria-live="polite">
     if game.watched is not none {

@@ -13,17 +13,39 @@ const snapshot_ticks = 3 * ticks_per_second
 pub data Frame { call: Call, wagon: Wagon, halts: Int, furthest_leg: Int }
 
 // `parade` is the latest moment. It rolls on beyond the finish line, but the frames end there.
+// `history` has every moment up to the line, just as it happened. Only proofs can read it.
 pub type Recording {
   pub readonly town: Town,
   pub readonly parade: Parade,
   pub readonly frames: List<Frame> = [],
   pub readonly is_practice: Bool = false,
+  pub readonly history: ProofOnly<List<Parade>>,
   snapshots: List<Frozen<Parade>>,
+}
+  claim @history.size == @frames.size + 1
+  claim every tick, moment in @history { moment.ticks == tick }
+  claim @parade.is_home() or identical(@parade, @history[@frames.size])
+  claim every tick, frame in @frames {
+    not @history[tick].is_home()
+      and identical(@history[tick + 1], advanced(@history[tick], frame.call, @town))
+  }
+  claim @snapshots.size == @frames.size / snapshot_ticks + 1
+  claim every index, snapshot in @snapshots {
+    identical(snapshot.value, @history[index * snapshot_ticks])
+  }
+
+// The parade one tick later, for claims to use.
+fn advanced(parade: Parade, call: Call, town: Town) -> Parade {
+  var later = copy parade
+  later.advance(call, town)
+  later
 }
 
 pub fn Recording.new(take town: Town) -> Recording {
+  claim not result.is_practice and result.end() == 0
+
   parade = Parade(town)
-  Recording { town, parade, snapshots: [Frozen.of(parade)] }
+  Recording { town, parade, history: proof_only([parade]), snapshots: [Frozen.of(parade)] }
 }
 
 // The last moment that can be seen again.
@@ -32,30 +54,49 @@ pub fn Recording.end(self) -> Int { @frames.size }
 fn Recording.furthest_leg(self) -> Int { @frames.last()?.furthest_leg else 0 }
 
 pub fn Recording.advance(edit self, call: Call) {
-  was_home = @parade.is_home()
+  // How a parade goes on depends on the call and the town alone, and practice stays practice.
+  claim identical(@parade, advanced(old @parade, call, @town))
+  claim identical(@town, old @town) and @is_practice == old @is_practice
+
+  // Each moment up to the line is added to the history, which never changes otherwise.
+  claim identical(
+    @history,
+    if old @parade.is_home() { old @history } else { old @history + [@parade] },
+  )
+  claim old @parade.is_home() or @frames[old @end()].call == call
+
+  (was_home, furthest_leg) = (@parade.is_home(), @furthest_leg())
   @parade.advance(call, @town)
   if was_home { return }
   @frames.push(Frame {
     call,
     wagon: @parade.wagon(),
     halts: @parade.marshal.halts.size,
-    furthest_leg: max(@furthest_leg(), @town.street.mark_at(@parade.station).leg),
+    furthest_leg: max(furthest_leg, @town.street.mark_at(@parade.station).leg),
   })
 
+  @history = proof_only(@history + [@parade])
   if @frames.size % snapshot_ticks == 0 { @snapshots.push(Frozen.of(@parade)) }
 }
 
 pub fn Recording.parade_at(self, tick: Int) -> Parade {
   require 0 <= tick <= @end()
+  claim identical(result, @history[tick])
 
   var moment = copy @snapshots[tick / snapshot_ticks].value
   @play_on(edit moment, tick)
   moment
 }
 
+pub spec fn Recording.has_moment(self, moment: Parade) -> Bool {
+  0 <= moment.ticks <= @end() and identical(moment, @history[moment.ticks])
+}
+
 // Turns one moment of this parade into another, by the shortest way.
 pub fn Recording.wind(self, edit moment: Parade, tick: Int) {
   require 0 <= tick <= @end()
+  proved require @has_moment(moment)
+  claim identical(moment, @history[tick])
 
   if tick - tick % snapshot_ticks <= moment.ticks <= tick {
     @play_on(edit moment, tick)
@@ -65,20 +106,46 @@ pub fn Recording.wind(self, edit moment: Parade, tick: Int) {
 }
 
 fn Recording.play_on(self, edit moment: Parade, tick: Int) {
-  for index in moment.ticks..tick { moment.advance(@frames[index].call, @town) }
+  proved require @has_moment(moment) and tick <= @end()
+
+  // No jump takes longer in a long parade than in a short one.
+  proved require 0 <= tick - moment.ticks < snapshot_ticks
+  claim identical(moment, @history[tick])
+
+  for index in moment.ticks..tick {
+    invariant identical(moment, @history[index])
+
+    moment.advance(@frames[index].call, @town)
+  }
 }
 
 // The practice parade that goes on from one moment of this one.
 pub fn Recording.taken_over_at(self, tick: Int) -> Recording {
   require 0 <= tick <= @end()
+  claim result.is_practice and identical(result.town, @town)
+  claim identical(result.parade, @history[tick]) and identical(result.history, @history[..tick + 1])
+  claim identical(result.frames, @frames[..tick])
 
   Recording {
     town: @town,
     parade: @parade_at(tick),
     frames: @frames[..tick],
     is_practice: true,
+    history: proof_only(@history[..tick + 1]),
     snapshots: @snapshots[..tick / snapshot_ticks + 1],
   }
+}
+
+// Two parades that share a moment, as one that's taken over does, stay the same for as long as
+// they're given the same calls.
+pub proof fn same_calls_end_the_same(first: Recording, second: Recording, from: Int, to: Int) {
+  require 0 <= from <= to <= min(first.end(), second.end())
+  require identical(first.town, second.town)
+    and identical(first.history[from], second.history[from])
+  require every tick in from..to { first.frames[tick].call == second.frames[tick].call }
+  claim identical(first.history[to], second.history[to])
+
+  if from < to { same_calls_end_the_same(first, second, from, to - 1) }
 }
 
 // A call that was held for some ticks on end.

@@ -75,7 +75,8 @@ test "taking over and giving the same calls makes the same recording, however of
     again = again.taken_over_at(tick)
     for frame in first.frames[tick..] { again.advance(frame.call) }
 
-    expect again == Recording { ..first, is_practice: true }
+    expect again.is_practice and again.parade == first.parade
+    expect again.frames == first.frames and again.snapshots == first.snapshots
   }
 }
 

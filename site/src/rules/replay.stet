@@ -14,8 +14,12 @@ pub type Replay {
   pub readonly is_playing: Bool = true,
   pub readonly is_fast: Bool = false,
 }
+  // However it was reached, the moment that's shown is one that happened.
+  claim @recording.has_moment(@moment)
 
 pub fn Replay.new(take recording: Recording) -> Replay {
+  claim identical(result.recording, recording) and result.moment.ticks == 0
+
   Replay { moment: recording.parade_at(0), recording }
 }
 
@@ -23,6 +27,9 @@ pub fn Replay.is_at_end(self) -> Bool { @moment.ticks == @recording.end() }
 
 // It stops at whichever end the tick is beyond.
 pub fn Replay.go_to(edit self, tick: Int) {
+  claim @moment.ticks == max(0, min(tick, @recording.end()))
+  claim identical(@recording, old @recording)
+
   @recording.wind(edit @moment, tick.clamp(0, @recording.end()))
 }
 
@@ -45,6 +52,11 @@ pub fn Replay.switch_speed(edit self) { @is_fast = not @is_fast }
 pub fn Replay.can_take_ropes(self) -> Bool { not @moment.is_home() }
 
 pub fn Replay.take_ropes(self) -> Recording? {
+  claim (result is none) == @moment.is_home()
+  claim if result is some(practice) {
+    practice.is_practice and identical(practice.parade, @moment) and practice.end() == @moment.ticks
+  }
+
   if @can_take_ropes() { @recording.taken_over_at(@moment.ticks) } else { none }
 }
 
