@@ -108,6 +108,9 @@ pub fn take_ropes() {
   @rival = ghosts.saved_for(@town.route)
   @count_ticks_left = count_ticks
   @phase = :playing
+
+  // A button that was held as the results came up never heard that it was let go.
+  let_go()
 }
 
 pub fn play_or_pause() {

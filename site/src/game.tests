@@ -131,3 +131,17 @@ test "clean practice has a clean map of the whole way, but wins nothing and save
   expect figures(tab, "nav small")[0] == "Best time 2:03. Fewest scrapes 4."
   expect tab.count(css("nav .won")) == 0
 }
+
+test "a button that was still held when the results came up isn't held in practice" {
+  set_time_limit(5m)
+  tab = open_game()
+  set_off_unguided(tab, 10s)
+  wait(107s)
+  tab.finger_down(role(:button, "Ease"), 20.0, 20.0)
+  expect pressed(tab) == ["Ease"]
+  finish(tab)
+  tab.finger_up()
+  tab.click("Watch it back")
+  take_ropes_at(tab, 20)
+  expect pressed(tab) == []
+}
