@@ -151,6 +151,19 @@ test "a faster parade is told its lead, is listed against the ghost it raced, an
   expect saved_ghost(tab) == faster
 }
 
+test "a faster ghost that another tab saves meanwhile is kept, but isn't the one that's raced" {
+  set_time_limit(5m)
+  faster = Ghost(unguided(10))
+  tab = open_with_ghost(json.encode(Ghost(unguided(1))))
+  set_off_unguided(tab, 5s)
+  tab.store(:local, "ghost-mill", json.encode(faster), is_heard: false)
+  wait(105s)
+  finish(tab)
+  expect faster.ticks < unguided(5).end() < unguided(1).end()
+  expect saved_ghost(tab) == faster
+  expect tab.has_text(css(".streets tr", showing: "Miller's Lane"), "Gained")
+}
+
 test "a ghost that there's no room for doesn't cost the record" {
   set_time_limit(5m)
   tab = open_game()
