@@ -78,7 +78,8 @@ fn paint_upright(
   people = crowd.haulers(parade) + crowd.onlookers(parade, town, camera)
   var queue = List<(F64, Upright)>()
   if ghost is some(cart) and camera.sees(cart.center, tower.height) {
-    queue.push((cart.center.distance_to(camera.foot), :ghost(cart)))
+    // A ghost that's level with the wagon goes behind it, or the two would flicker.
+    queue.push((cart.center.distance_to(camera.foot) + 1.0, :ghost(cart)))
   }
 
   queue.push((parade.wagon().center.distance_to(camera.foot), :wagon))
