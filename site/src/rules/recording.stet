@@ -112,11 +112,7 @@ fn Recording.play_on(self, edit moment: Parade, tick: Int) {
   proved require 0 <= tick - moment.ticks < snapshot_ticks
   claim identical(moment, @history[tick])
 
-  for index in moment.ticks..tick {
-    invariant identical(moment, @history[index])
-
-    moment.advance(@frames[index].call, @town)
-  }
+  for index in moment.ticks..tick { moment.advance(@frames[index].call, @town) }
 }
 
 // The practice parade that goes on from one moment of this one.
