@@ -47,9 +47,11 @@ pub fn Advice.words(self) -> Text {
 pub fn Advice.is_urgent(self) -> Bool { self is :halted | :scraping(_, _) | :spent }
 
 pub fn advise(parade: Parade, town: Town) -> Advice? {
-  // Spent arms never hide a scrape or a corner.
-  claim if result is some(:spent) {
-    parade.scrapes.ongoing(parade.ticks) is none and corner_ahead(parade.station, town) is none
+  // News of their arms never hides a scrape, a corner or a lesson in turning.
+  claim if result is some(:tiring | :spent | :resting) {
+    parade.scrapes.ongoing(parade.ticks) is none
+      and corner_ahead(parade.station, town) is none
+      and (town.route != :mill or lesson_for(parade, town) is none)
   }
 
   if parade.ticks == 0 { return :begin }
@@ -60,26 +62,27 @@ pub fn advise(parade: Parade, town: Town) -> Advice? {
     return :scraping(block.name, if block.side == :left { :right } else { :left })
   }
 
-  if parade.latest_call().effort == :ease and parade.arms_percent() < rested_percent {
-    return :resting
+  if town.route == :mill and lesson_for(parade, town) is some(lesson) { return lesson }
+  if news_of_arms(parade, town) is some(news) {
+    return corner_ahead(parade.station, town) else news
   }
 
-  lesson = if town.route == :mill { lesson_for(parade, town) } else { none }
-  if parade.arms_percent() < spent_percent {
-    if lesson is some(:call_now(_) | :let_go) { return lesson }
-    return corner_ahead(parade.station, town) else :spent
-  }
-
-  if lesson is none { road_ahead(parade.station, town) } else { lesson }
+  road_ahead(parade.station, town)
 }
 
 // On the first route, the old caller says when to call.
 fn lesson_for(parade: Parade, town: Town) -> Advice? {
   side = old_caller.choose_side(parade, town)
   if side != :straight { return :call_now(side) }
-  call = parade.latest_call()
-  if call.side != :straight { return :let_go }
-  if call.effort == :pull and parade.arms_percent() < tiring_percent { :tiring } else { none }
+  if parade.latest_call().side != :straight { :let_go } else { none }
+}
+
+// Only the first route warns that they're tiring.
+fn news_of_arms(parade: Parade, town: Town) -> Advice? {
+  (effort, percent) = (parade.latest_call().effort, parade.arms_percent())
+  if effort == :ease and percent < rested_percent { return :resting }
+  if percent < spent_percent { return :spent }
+  if town.route == :mill and effort == :pull and percent < tiring_percent { :tiring } else { none }
 }
 
 fn road_ahead(station: F64, town: Town) -> Advice? {

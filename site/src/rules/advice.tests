@@ -78,3 +78,29 @@ test "the lesson in turning comes before spent arms too, but the hill doesn't" {
   expect said_when_spent(:mill)[2..4] == ["Corner to the right in 20 m.", "Hold → Right now."]
   expect said_when_spent(:chapel).last() == "Their arms are spent. Hold ↓ Ease to rest them."
 }
+
+// What's said at some time, if Pull is held for a while and then Ease.
+fn said_at(route: Route, pulling_seconds: Int, seconds: Int) -> Text {
+  town = Town(route)
+  var parade = Parade(town)
+  for tick in 0..seconds * 60 {
+    parade.advance(Call { effort: if tick < pulling_seconds * 60 { :pull } else { :ease } }, town)
+  }
+
+  advise(parade, town)?.words() else ""
+}
+
+test "a corner comes before the news that they're tiring" {
+  set_time_limit(2m)
+  expect said_at(:mill, 18, 13) == "They're tiring. Let go of Pull, and save some for the corners."
+  expect said_at(:mill, 18, 18) == "Corner to the right in 40 m."
+}
+
+test "a corner and a lesson in turning come before arms that are coming back, but a hill doesn't" {
+  set_time_limit(2m)
+  expect said_at(:market, 10, 12) == "Their arms are coming back…"
+  expect said_at(:market, 18, 21) == "Corner to the left in 30 m."
+  expect said_at(:mill, 22, 23) == "Hold → Right now."
+  expect said_at(:chapel, 9, 9) == "A hill is coming. Save their arms for it."
+  expect said_at(:chapel, 9, 10) == "Their arms are coming back…"
+}
