@@ -45,14 +45,22 @@ pub fn Rope.move_knot(edit self, index: Int, knot: Knot) { @knots[index] = knot 
 
 pub fn Rope.give(edit self, call: Call) { @relay.give(call) }
 
-// Calls move on by one voice, or at half that speed among winded haulers, and arms tire or rest.
+pub fn Rope.trumpet(edit self) { @relay.trumpet() }
+
+// A winded hauler takes a call only on every other tick.
+spec fn Rope.is_slow(self, hauler: Int, tick: Int) -> Bool {
+  @arms[hauler] < arms.winded and tick % 2 != 0
+}
+
+// Calls move on by one voice, or two if they're trumpeted, and at half that speed among winded
+// haulers. Arms tire or rest.
 pub fn Rope.pass_tick(edit self, tick: Int) {
-  claim @relay.calls == old @relay.calls
+  claim @relay.calls == old @relay.calls and @relay.trumpeted == old @relay.trumpeted
   claim every hauler in 0..hauler_count {
-    before = (old @relay).heard[hauler]
-    has_news = (old @relay).known_behind(hauler) > before
-    is_slow = (old @arms)[hauler] < arms.winded and tick % 2 != 0
-    @relay.heard[hauler] == before + if has_news and not is_slow { 1 } else { 0 }
+    is_told = (old @relay).has_news(hauler)
+      or ((old @relay).is_in_earshot(hauler) and not (old self).is_slow(hauler - 1, tick))
+    takes_it = is_told and not (old self).is_slow(hauler, tick)
+    @relay.heard[hauler] == (old @relay).heard[hauler] + if takes_it { 1 } else { 0 }
   }
 
   // Each hauler tires or rests by the newest call that has reached them.

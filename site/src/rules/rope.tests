@@ -49,6 +49,15 @@ test "winded haulers are weak and pass a call at half speed, until they've reste
   expect rope.arms.all(left => left == arms.fresh)
 }
 
+test "a trumpeted call pulls and tires as any other does" {
+  var rope = rope_slack_at(none)
+  rope.give(pull)
+  rope.trumpet()
+  rope.call_for_ticks(pull, 40)
+  expect rope.haul() == Haul { along: 800_000 }
+  expect (rope.arms[0], rope.arms[79], rope.arms[80]) == (10_000 - 40 * 7, 10_000 - 7, 10_000)
+}
+
 test "the first hauler stands at the end of the bare rope, and the next is opposite" {
   rope = rope_slack_at(none)
   expect rope.grip(0).distance_to(Vector { x: 10.0, y: -0.25 }) < 0.001
