@@ -1,4 +1,5 @@
 import ./calls { Call }
+import ./parade { Parade }
 import ./recording { Recording }
 import ./town { Town }
 import ./vector { Vector }
@@ -15,6 +16,13 @@ pub fn depth_indoors(place: Vector, town: Town) -> F64 {
 }
 
 pub fn is_indoors(place: Vector, town: Town) -> Bool { depth_indoors(place, town) > 0.0 }
+
+// Who has which call, from the wagon outward. Ropes that are alike are listed once.
+pub fn bands_of(parade: Parade) -> Set<Text> {
+  Set.of(parade.ropes.map(line => {
+    line.relay.bands().map(band => "{band.haulers} {band.call.words()}").join(", ")
+  }))
+}
 
 pub const pull = Call { effort: :pull }
 pub const steady = Call { effort: :steady }

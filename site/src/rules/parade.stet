@@ -12,6 +12,7 @@ import ./wagon { Wagon }
 import ./walking
 
 pub const start_station = 20.0
+pub const most_blasts = 3
 
 const hauler_pace = Pace { walking: 9.0, dodging: 4.0 }
 const ticks_between_tracks = 20
@@ -28,9 +29,15 @@ pub type Parade {
   pub readonly station: F64 = start_station,
   pub readonly ticks: Int = 0,
   pub readonly finish_tick: Int? = none,
+  pub readonly blasts_left: Int = most_blasts,
 }
+  // No parade has more than three blasts, and each call that's trumpeted has cost one.
+  claim @blasts_left >= 0
+  claim every line in @ropes { line.relay.trumpeted.size + @blasts_left == 3 }
 
 pub fn Parade.new(town: Town) -> Parade {
+  claim result.blasts_left == 3
+
   start = town.street.mark_at(start_station)
   cart = Wagon { center: start.point, forward: start.forward }
   ropes = walking.lanes.map(lane => walking.lay_rope(lane, cart, start_station, town))
@@ -73,11 +80,30 @@ pub fn first_hauler(rope_index: Int) -> Int { rope_index * rope.hauler_count }
 
 pub fn Parade.first_onlooker(self) -> Int { first_hauler(@ropes.size) }
 
-// `call` is what the player is calling during this tick.
-pub fn Parade.advance(edit self, call: Call, town: Town) {
+// Whether a press of the trumpet would be a blast, if it came with this call.
+pub fn Parade.can_trumpet(self, call: Call) -> Bool {
+  claim result
+    == (@blasts_left > 0
+      and @finish_tick is none
+      and any line in @ropes { line.relay.can_trumpet(call) })
+
+  @blasts_left > 0 and not @is_home() and @ropes.any(line => line.relay.can_trumpet(call))
+}
+
+// `call` is what the player is calling during this tick, and `is_trumpeting` says that they've just
+// pressed the trumpet.
+pub fn Parade.advance(edit self, call: Call, town: Town, is_trumpeting: Bool = false) {
   // Every rope is given the call, and passes it on by the parade's clock.
   claim @ropes.size == old @ropes.size and every line in @ropes { line.relay.latest() == call }
   claim before Rope.pass_tick(_, tick) { tick == old @ticks }
+
+  // A blast trumpets that call on every rope. Any other press trumpets nothing, and costs nothing.
+  spec blasts = is_trumpeting and (old self).can_trumpet(call)
+  claim @blasts_left == old @blasts_left - if blasts { 1 } else { 0 }
+  claim every index, line in @ropes {
+    earlier = (old @ropes)[index].relay.trumpeted
+    line.relay.trumpeted == if blasts { earlier + [line.relay.calls.size - 1] } else { earlier }
+  }
 
   // Only taut ropes pull the wagon.
   claim if (every line in @ropes { not line.is_taut(0) }) { @wagon().speed <= old @wagon().speed }
@@ -128,8 +154,11 @@ pub fn Parade.advance(edit self, call: Call, town: Town) {
       old @finish_tick
     }
 
+  is_blast = is_trumpeting and @can_trumpet(call)
+  if is_blast { @blasts_left -= 1 }
   for edit line in @ropes {
     line.give(call)
+    if is_blast { line.trumpet() }
     line.pass_tick(@ticks)
     walking.walk(edit line, @cordon.wagon, town)
   }

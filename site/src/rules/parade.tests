@@ -1,5 +1,5 @@
 import ./calls { Effort, Side }
-import ./helpers { is_indoors }
+import ./helpers { bands_of, is_indoors, steady, unguided }
 import ./rope
 import ./routes { Route }
 import ./wagon
@@ -174,4 +174,81 @@ fn with_one_elder(town: Town, cart: Wagon, place: Vector) -> Parade {
     ropes: start.ropes,
     onlookers: [Onlooker { station: start_station, idle: place, curb: place, is_elder: true }],
   }
+}
+
+// Holds a call, and presses the trumpet in the first of those ticks.
+fn Parade.blast(edit self, call: Call, ticks: Int, town: Town) {
+  for tick in 0..ticks { @advance(call, town, is_trumpeting: tick == 0) }
+}
+
+test "a blast takes a call to 120 haulers a second, and it stays trumpeted when another follows" {
+  town = Town(:mill)
+  var parade = Parade(town)
+  parade.hold(pull, 1, town)
+  expect parade.blasts_left == 3 and bands_of(parade) == Set.of(["60 Pull, 190 Ease"])
+  var changed = copy parade
+  parade.blast(pull, 60, town)
+  expect parade.blasts_left == 2 and bands_of(parade) == Set.of(["180 Pull, 70 Ease"])
+  changed.blast(pull, 24, town)
+  changed.hold(steady, 1, town)
+  expect bands_of(changed) == Set.of(["60 Steady, 168 Pull, 22 Ease"])
+}
+
+test "among winded haulers a blast takes a call to 60 a second, where it would reach 30" {
+  set_time_limit(2m)
+  (town, pull_left) = (Town(:market), Call { effort: :pull, side: :left })
+  var parade = Parade(town)
+  parade.hold(pull, 30, town)
+  parade.hold(pull_left, 2, town)
+  expect bands_of(parade) == Set.of(["60 Pull left, 190 Pull"])
+  var spoken = copy parade
+  parade.blast(pull_left, 60, town)
+  spoken.hold(pull_left, 1, town)
+  expect bands_of(parade) == Set.of(["120 Pull left, 130 Pull"])
+  expect bands_of(spoken) == Set.of(["90 Pull left, 160 Pull"])
+}
+
+test "a press costs nothing if everyone has the call, or if it's already trumpeted" {
+  town = Town(:mill)
+  var parade = Parade(town)
+  parade.blast(ease, 1, town)
+  parade.hold(pull, 5, town)
+  parade.blast(pull, 1, town)
+  expect parade.blasts_left == 3
+  parade.hold(steady, 1, town)
+  parade.blast(steady, 10, town)
+  parade.blast(steady, 50, town)
+  expect parade.blasts_left == 2 and bands_of(parade) == Set.of(["180 Steady, 70 Pull"])
+}
+
+test "the fourth press of a parade does nothing" {
+  town = Town(:mill)
+  var parade = Parade(town), arrivals = List<(Text, Int)>()
+  for tick in 0..20 * 60 {
+    before = parade.ropes[0].relay.heard.last()
+    call = if tick / 300 % 2 == 0 { pull } else { steady }
+    parade.advance(call, town, is_trumpeting: tick % 300 == 60)
+    if parade.ropes[0].relay.heard.last() != before {
+      arrivals.push(((F64(parade.ticks) / 60.0).to_fixed(1), parade.blasts_left))
+    }
+  }
+
+  expect arrivals == [("2.6", 2), ("7.6", 1), ("12.6", 0), ("19.2", 0)]
+}
+
+test "a press after the line does nothing" {
+  set_time_limit(2m)
+  home = unguided(10)
+  var parade = copy home.parade, unpressed = copy home.parade
+  parade.blast(pull, 60, home.town)
+  unpressed.hold(pull, 1, home.town)
+  expect parade == unpressed
+}
+
+test "a trumpeted call waits behind a spoken one, which every hauler still acts on" {
+  town = Town(:mill)
+  var parade = Parade(town)
+  parade.hold(pull, 1, town)
+  parade.blast(steady, 120, town)
+  expect parade.blasts_left == 2 and bands_of(parade) == Set.of(["179 Steady, 1 Pull, 70 Ease"])
 }

@@ -4,13 +4,14 @@ import ./parade { Parade }
 import ./town { Town }
 import ./wagon { Wagon, ticks_per_second }
 
-// A parade always goes the same way for the same calls, so any moment can be worked out from the
-// snapshot before it. This is the most ticks that that takes.
+// A parade always goes the same way for the same calls and blasts, so any moment can be worked out
+// from the snapshot before it. This is the most ticks that that takes.
 const snapshot_ticks = 3 * ticks_per_second
 
-// The call that was given in one tick, and how things stood at its end. `halts` counts the
-// marshal's stops, and `furthest_leg` is the position of the furthest street that had been entered.
-pub data Frame { call: Call, wagon: Wagon, halts: Int, furthest_leg: Int }
+// The call that was given in one tick, whether the trumpet was pressed, and how things stood at its
+// end. `halts` counts the marshal's stops, and `furthest_leg` is the position of the furthest
+// street that had been entered.
+pub data Frame { call: Call, is_trumpeting: Bool, wagon: Wagon, halts: Int, furthest_leg: Int }
 
 // `parade` is the latest moment. It rolls on beyond the finish line, but the frames end there.
 // `history` has every moment up to the line, just as it happened. Only proofs can read it.
@@ -27,7 +28,10 @@ pub type Recording {
   claim @parade.is_home() or identical(@parade, @history[@frames.size])
   claim every tick, frame in @frames {
     not @history[tick].is_home()
-      and identical(@history[tick + 1], advanced(@history[tick], frame.call, @town))
+      and identical(
+        @history[tick + 1],
+        advanced(@history[tick], frame.call, frame.is_trumpeting, @town),
+      )
   }
   claim @snapshots.size == @frames.size / snapshot_ticks + 1
   claim every index, snapshot in @snapshots {
@@ -35,9 +39,9 @@ pub type Recording {
   }
 
 // The parade one tick later, for claims to use.
-fn advanced(parade: Parade, call: Call, town: Town) -> Parade {
+fn advanced(parade: Parade, call: Call, is_trumpeting: Bool, town: Town) -> Parade {
   var later = copy parade
-  later.advance(call, town)
+  later.advance(call, town, is_trumpeting: is_trumpeting)
   later
 }
 
@@ -53,9 +57,9 @@ pub fn Recording.end(self) -> Int { @frames.size }
 
 fn Recording.furthest_leg(self) -> Int { @frames.last()?.furthest_leg else 0 }
 
-pub fn Recording.advance(edit self, call: Call) {
-  // How a parade goes on depends on the call and the town alone, and practice stays practice.
-  claim identical(@parade, advanced(old @parade, call, @town))
+pub fn Recording.advance(edit self, call: Call, is_trumpeting: Bool = false) {
+  // How a parade goes on depends on the call, the trumpet and the town alone. Practice stays so.
+  claim identical(@parade, advanced(old @parade, call, is_trumpeting, @town))
   claim identical(@town, old @town) and @is_practice == old @is_practice
 
   // Each moment up to the line is added to the history, which never changes otherwise.
@@ -64,12 +68,14 @@ pub fn Recording.advance(edit self, call: Call) {
     if old @parade.is_home() { old @history } else { old @history + [@parade] },
   )
   claim old @parade.is_home() or @frames[old @end()].call == call
+  claim old @parade.is_home() or @frames[old @end()].is_trumpeting == is_trumpeting
 
   (was_home, furthest_leg) = (@parade.is_home(), @furthest_leg())
-  @parade.advance(call, @town)
+  @parade.advance(call, @town, is_trumpeting: is_trumpeting)
   if was_home { return }
   @frames.push(Frame {
     call,
+    is_trumpeting,
     wagon: @parade.wagon(),
     halts: @parade.marshal.halts.size,
     furthest_leg: max(furthest_leg, @town.street.mark_at(@parade.station).leg),
@@ -112,7 +118,10 @@ fn Recording.play_on(self, edit moment: Parade, tick: Int) {
   proved require 0 <= tick - moment.ticks < snapshot_ticks
   claim identical(moment, @history[tick])
 
-  for index in moment.ticks..tick { moment.advance(@frames[index].call, @town) }
+  for index in moment.ticks..tick {
+    frame = @frames[index]
+    moment.advance(frame.call, @town, is_trumpeting: frame.is_trumpeting)
+  }
 }
 
 // The practice parade that goes on from one moment of this one.
@@ -133,12 +142,16 @@ pub fn Recording.taken_over_at(self, tick: Int) -> Recording {
 }
 
 // Two parades that share a moment, as one that's taken over does, stay the same for as long as
-// they're given the same calls.
+// they're given the same calls and blasts.
 pub proof fn same_calls_end_the_same(first: Recording, second: Recording, from: Int, to: Int) {
   require 0 <= from <= to <= min(first.end(), second.end())
   require identical(first.town, second.town)
     and identical(first.history[from], second.history[from])
-  require every tick in from..to { first.frames[tick].call == second.frames[tick].call }
+  require every tick in from..to {
+    first.frames[tick].call == second.frames[tick].call
+      and first.frames[tick].is_trumpeting == second.frames[tick].is_trumpeting
+  }
+
   claim identical(first.history[to], second.history[to])
 
   if from < to { same_calls_end_the_same(first, second, from, to - 1) }

@@ -27,18 +27,36 @@ test "each moment is the one that happened, in whatever order they're visited" {
   var recording = Recording(town), plain = Parade(town), happened = Map<Int, Parade>()
   happened[0] = plain
   for call in wild_calls(3000, edit rng) {
-    recording.advance(call)
-    plain.advance(call, town)
+    is_trumpeting = rng.chance(0.005)
+    recording.advance(call, is_trumpeting: is_trumpeting)
+    plain.advance(call, town, is_trumpeting: is_trumpeting)
     if visits.has(plain.ticks) { happened[plain.ticks] = plain }
   }
 
-  expect recording.parade == plain and not plain.scrapes.all.is_empty()
+  expect recording.parade == plain and not plain.scrapes.all.is_empty() and plain.blasts_left == 0
   var moment = recording.parade_at(0), shuffled = copy visits
   rng.shuffle(edit shuffled)
   for tick in visits.sorted() + shuffled {
     recording.wind(edit moment, tick)
     expect happened.get(tick) == moment
   }
+}
+
+// These figures come from the game as it was before it had a trumpet.
+test "a parade with no blast goes as it always has" {
+  set_time_limit(2m)
+  (route, expected) = each(
+    (Route.mill, "-1.340416 -91.695451 2044876 7343"),
+    (Route.market, "-6.662041 -80.937891 366855 6620"),
+    (Route.chapel, "5.249315 -89.128118 2338375 7500"),
+  )
+  town = Town(route)
+  var parade = Parade(town), rng = random.new(Int(route))
+  for call in wild_calls(4000, edit rng) { parade.advance(call, town) }
+
+  (center, line) = (parade.wagon().center, parade.ropes[0])
+  (arms, heard) = (line.arms.sum(left => Int(left)), line.relay.heard.sum())
+  expect "{center.x.to_fixed(6)} {center.y.to_fixed(6)} {arms} {heard}" == expected
 }
 
 test "a recording has each call and each stop at its time, and ends at the line" {
@@ -68,12 +86,15 @@ test "taking over and giving the same calls makes the same recording, however of
   set_time_limit(2m)
   town = Town(each(Route.all))
   var rng = random.new(Int(town.route)), first = Recording(town)
-  for call in wild_calls(2000, edit rng) { first.advance(call) }
+  for call in wild_calls(2000, edit rng) { first.advance(call, is_trumpeting: rng.chance(0.005)) }
 
+  expect first.parade.blasts_left == 0
   var again = copy first
   for tick in [2000, 1234, 5 * snapshot_ticks, 5 * snapshot_ticks - 1, 0] {
     again = again.taken_over_at(tick)
-    for frame in first.frames[tick..] { again.advance(frame.call) }
+    for frame in first.frames[tick..] {
+      again.advance(frame.call, is_trumpeting: frame.is_trumpeting)
+    }
 
     expect again.is_practice and again.parade == first.parade
     expect again.frames == first.frames and again.snapshots == first.snapshots

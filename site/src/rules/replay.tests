@@ -1,5 +1,5 @@
 import ./calls { Call }
-import ./helpers { drift_home, hold_call, pull, steady, unguided }
+import ./helpers { bands_of, drift_home, hold_call, pull, steady, unguided }
 import ./parade { clock_time }
 import ./town { Town }
 
@@ -68,12 +68,6 @@ test "the ropes can be taken during a marshal's halt, and up to the line, but no
   expect replay.take_ropes() is none
 }
 
-fn bands_of(parade: Parade) -> Set<Text> {
-  Set.of(parade.ropes.map(line => {
-    line.relay.bands().map(band => "{band.haulers} {band.call.words()}").join(", ")
-  }))
-}
-
 test "calls that are on their way go on traveling when the ropes are taken" {
   var recording = Recording(Town(:market))
   hold_call(edit recording, pull, 10 * 60)
@@ -85,4 +79,22 @@ test "calls that are on their way go on traveling when the ropes are taken" {
   expect bands_of(practice.parade) == Set.of(["120 Ease, 130 Pull"])
   hold_call(edit practice, Call { effort: :steady, side: :left }, 60)
   expect bands_of(practice.parade) == Set.of(["60 Steady left, 120 Ease, 70 Pull"])
+}
+
+test "taking the ropes leaves the blasts that were left then, and a trumpeted call stays so" {
+  var recording = Recording(Town(:mill))
+  hold_call(edit recording, pull, 60)
+  recording.advance(pull, is_trumpeting: true)
+  hold_call(edit recording, pull, 300)
+  recording.advance(steady, is_trumpeting: true)
+  var replay = Replay(recording), left = List<Int?>()
+  for tick in [362, 60, 361, 61] {
+    replay.go_to(tick)
+    left.push(replay.take_ropes()?.parade.blasts_left)
+  }
+
+  expect left == [1, 3, 2, 2]
+  var practice = replay.take_ropes() else panic("0:01 is before the line")
+  hold_call(edit practice, steady, 59)
+  expect bands_of(practice.parade) == Set.of(["59 Steady, 121 Pull, 70 Ease"])
 }
