@@ -68,6 +68,10 @@ fn hear_parade_key(event: KeyEvent) {
   if controls.control_for_key(event.code) is some(control) {
     event.prevent_default()
     game.press(:key(event.code), control)
+  } else if event.code == "Space" {
+    // Mute or Pause may have the focus, and Space mustn't press that too.
+    event.prevent_default()
+    if not event.repeat { game.trumpet() }
   } else if event.key == "Escape" and not event.repeat {
     event.prevent_default()
     game.pause()
@@ -81,6 +85,7 @@ view PauseMenu() {
     aria-label="Paused"
     on.close={game.resume()}
     on.keydown.escape={if event.repeat { event.prevent_default() }}
+    on.keydown={pad.ignore_held_space(event)}
   >
     <h2>"The parade is waiting"</h2>
     <div class="stack">

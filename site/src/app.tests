@@ -1,5 +1,5 @@
-import test_tabs { BrowserTab, TestColor, css, open_blank_tab, role, wait }
-import ./helpers { hold, open_game, pressed, start_route }
+import test_tabs { BrowserTab, TestColor, css, role, wait }
+import ./helpers { hold, open_game, open_on_phone, pressed, start_route }
 
 with test_tabs
 
@@ -45,11 +45,7 @@ test "a button that's held with the mouse is let go even off its edge" {
 }
 
 test "two thumbs hold two calls, and a touch that's interrupted lets go" {
-  tab = open_blank_tab()
-  tab.add_touch_screen()
-  tab.resize(390, 760)
-  tab.set_frame_rate(5)
-  tab.visit("/")
+  tab = open_on_phone()
   tab.tap("Miller's Lane")
   tab.finger_down(role(:button, "Left"), 20.0, 20.0)
   tab.finger_down(role(:button, "Pull"), 20.0, 20.0, finger: 2)
@@ -74,15 +70,13 @@ test "Escape pauses and carries on, and a key that was let go meanwhile doesn't 
 
 test "one press of a key pauses, however long it's held, and the next press carries on" {
   set_time_limit(2m)
-  key = each("space", "enter", "escape")
+  key = each("enter", "escape")
   tab = start_route("Miller's Lane")
   if key != "escape" { tab.focus("Pause") }
   tab.key_down(key)
   for _ in 0..3 {
     tab.key_repeat(key)
-
-    // Space presses a button only as it comes up.
-    expect tab.is_visible("The parade is waiting") == (key != "space")
+    expect tab.is_visible("The parade is waiting")
   }
 
   tab.key_up(key)
@@ -111,7 +105,7 @@ test "on a phone, the routes and the controls all fit on the screen without over
   expect last_route.y + last_route.height <= 780.0
   tab.click("Miller's Lane")
   boxes = tab.bounding_boxes(css("header, .route-map, .ropes, .advice p, .pad button"))
-  expect boxes.size == 8
+  expect boxes.size == 9
   for index, box in boxes {
     expect 0.0 <= box.x and box.x + box.width <= 390.0 and box.y + box.height <= 780.0
     expect not boxes[..index].any(other => other.overlaps(box))

@@ -1,6 +1,7 @@
 // The state of the page, and everything that changes it.
 import storage
 import ./ghosts
+import ./rules/calls { Call }
 import ./rules/controls { Control, Held, Holder }
 import ./rules/ghost { Ghost }
 import ./rules/old_caller
@@ -27,6 +28,10 @@ pub var phase = Phase.title
 pub var town = Town(:mill)
 pub var recorded = Recording(@town)
 pub var held = Held()
+
+// The call that was being given when the trumpet was pressed. It waits here for the next tick, by
+// which time the player may have gone on to another.
+var blast_due: Call? = none
 
 // A replay covers the results or the paused parade, which wait as they are until it's left.
 pub var watched: Replay? = none
@@ -68,6 +73,7 @@ fn set_out(route: Route) {
   if route != @town.route { @town = Town(route) }
   @recorded = Recording(@town)
   @held = Held()
+  @blast_due = none
   @count_ticks_left = 0
 }
 
@@ -90,6 +96,14 @@ pub fn release(holder: Holder) { @held.release(holder) }
 
 pub fn let_go() { @held = Held() }
 
+pub fn trumpet() {
+  if @phase != :playing or @count_ticks_left > 0 or is_before_first_call() { return }
+  call = @held.call()
+  if @blast_due is none and @recorded.parade.can_trumpet(call) { @blast_due = call }
+}
+
+fn is_before_first_call() -> Bool { @recorded.end() == 0 and @held.is_empty() }
+
 pub fn watch() {
   @watched = Replay(@recorded)
   @is_timeline_held = false
@@ -106,6 +120,7 @@ pub fn take_ropes() {
   @recorded = @watched?.take_ropes() else return
   @watched = none
   @rival = ghosts.saved_for(@town.route)
+  @blast_due = none
   @count_ticks_left = count_ticks
   @phase = :playing
 
@@ -174,8 +189,9 @@ fn tick() {
     return
   }
 
-  if @recorded.end() == 0 and @held.is_empty() { return }
-  @recorded.advance(@held.call())
+  blast = @blast_due.take()
+  if blast is none and is_before_first_call() { return }
+  @recorded.advance(blast else @held.call(), is_trumpeting: blast is not none)
   if @recorded.parade.is_home() { wind_up(@recorded) }
 }
 

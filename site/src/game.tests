@@ -1,7 +1,7 @@
 import test_tabs { BrowserTab, css, role, wait }
 import ./helpers {
-  change_keys, figures, finish, hold, open_game, pressed, set_off_unguided, start_route,
-  watch_from_pause,
+  bands, change_keys, figures, finish, hold, open_game, pressed, set_off_unguided, start_route,
+  take_ropes_at, watch_from_pause,
 }
 import ./rules/calls { Call }
 import ./rules/parade { Parade, clock_time }
@@ -10,17 +10,6 @@ with test_tabs
 
 fn all_saved(tab: BrowserTab) -> List<(Text, Text?)> {
   tab.stored_keys(:local).map(key => (key, tab.stored(:local, key)))
-}
-
-fn take_ropes_at(tab: BrowserTab, seconds: Int) {
-  tab.type("Timeline", "{seconds * 60}")
-  tab.click("Take the ropes")
-}
-
-// How many of a rope's 250 haulers have each call, from the wagon outward.
-fn bands(tab: BrowserTab) -> List<F64> {
-  widths = tab.bounding_boxes(css(".strip:first-of-type span")).map(box => box.width)
-  widths.map(width => (width * 250.0 / widths.sum()).round())
 }
 
 test "the ropes are taken after a count of three, with a key that was held through it" {

@@ -19,7 +19,7 @@ header {
 .buttons { display: flex }
 .buttons :global(button) { color: var(--cream) }
 h1 { margin: 0; font-size: 1.2rem; color: var(--gold) }
-dl { grid-area: figures; display: flex; gap: 1.4rem; margin: 0 }
+dl { grid-area: figures; display: flex; justify-content: space-between; gap: 0.8rem; margin: 0 0.4rem 0 0 }
 dt { font-size: 0.78rem; color: var(--faded) }
 dd { margin: 0; font-size: 1.3rem; font-weight: 700; line-height: 1.1 }
 dd.late { color: #ff9b85 }
@@ -81,7 +81,6 @@ dd.late { color: #ff9b85 }
 @media (max-width: 760px) {
   header { width: auto; min-width: 11.5rem; padding: 0.1rem 0.2rem 0.4rem 0.7rem }
   h1 { font-size: 1rem }
-  dl { gap: 1rem }
   dd { font-size: 1rem }
   .notices { inset: 5.7rem var(--margin) auto; justify-items: start }
   .notices p { padding: 0.2rem 0.7rem; font-size: 1rem }

@@ -27,6 +27,7 @@ view Progress() {
       </div>
       <div><dt>"Bell"</dt><dd id="bell">{clock_time(@bell)}</dd></div>
       <div><dt>"Scrapes"</dt><dd id="scrapes">{game.current.scrapes.all.size}</dd></div>
+      <div><dt>"Blasts"</dt><dd id="blasts">{game.current.blasts_left}</dd></div>
     </dl>
     if game.watched is none { <Buttons/> }
   </header>

@@ -12,6 +12,15 @@ pub fn open_game(width: Int = 800, height: Int = 500) -> BrowserTab {
   tab
 }
 
+pub fn open_on_phone() -> BrowserTab {
+  tab = open_blank_tab()
+  tab.add_touch_screen()
+  tab.resize(390, 760)
+  tab.set_frame_rate(5)
+  tab.visit("/")
+  tab
+}
+
 pub fn start_route(title: Str) -> BrowserTab {
   tab = open_game()
   tab.click(title)
@@ -62,6 +71,17 @@ pub fn watch_from_pause(tab: BrowserTab) {
   tab.click("Watch it back")
   tab.click("Pause")
   tab.type("Timeline", "0")
+}
+
+pub fn take_ropes_at(tab: BrowserTab, seconds: Int) {
+  tab.type("Timeline", "{seconds * 60}")
+  tab.click("Take the ropes")
+}
+
+// How many of a rope's 250 haulers have each call, from the wagon outward.
+pub fn bands(tab: BrowserTab) -> List<F64> {
+  widths = tab.bounding_boxes(css(".strip:first-of-type span")).map(box => box.width)
+  widths.map(width => (width * 250.0 / widths.sum()).round())
 }
 
 // Miller's Lane with some seconds of Pull and then no keys, in a window that's quick to paint.

@@ -3,7 +3,7 @@
   right: var(--margin);
   bottom: var(--margin);
   display: grid;
-  grid-template: ". pull ." 4rem "left ease right" 4rem / 4.4rem 4.4rem 4.4rem;
+  grid-template: "trumpet pull ." 4rem "left ease right" 4rem / 4.4rem 4.4rem 4.4rem;
   gap: 0.4rem;
   touch-action: none;
   user-select: none;
@@ -14,6 +14,10 @@
 .call-left { grid-area: left }
 .call-ease { grid-area: ease }
 .call-right { grid-area: right }
+.trumpet { grid-area: trumpet; color: var(--gold) }
+.trumpet span { font-size: 0.8rem }
+.trumpet.spent { color: var(--edge) }
+.trumpet.spent span { color: var(--faded) }
 
 button {
   display: grid;
@@ -29,13 +33,13 @@ button {
 button > :global(*) { pointer-events: none }
 button :global(svg) { width: 1.4rem; height: 1.4rem }
 button span { color: var(--cream) }
-button[aria-pressed="true"] { background: currentColor }
-button[aria-pressed="true"] :global(*) { color: var(--ink) }
+button[aria-pressed="true"], .trumpet:active { background: currentColor }
+button[aria-pressed="true"] :global(*), .trumpet:active :global(*) { color: var(--ink) }
 
-/* On a phone, one thumb has the sides and the other has the effort. */
+/* On a phone, one thumb has the sides and the other has the effort. Either reaches the trumpet. */
 @media (max-width: 760px) {
   .pad {
     left: var(--margin);
-    grid-template: "left right . ease pull" 4.2rem / 1fr 1fr 0.3fr 1fr 1fr;
+    grid-template: "left right trumpet ease pull" 4.2rem / 1fr 1fr 1.1fr 1fr 1fr;
   }
 }

@@ -8,7 +8,27 @@ import ./rules/controls { Control }
 pub view Pad() {
   <div class="pad" role="group" aria-label="Calls" on.contextmenu.prevent={}>
     for control in Control.all { <HoldButton control={control}/> }
+    <TrumpetButton/>
   </div>
+}
+
+// It acts as the pointer goes down, since a second finger's tap makes no click.
+view TrumpetButton() {
+  <button
+    class="plain trumpet"
+    class.spent={game.current.blasts_left == 0}
+    tabindex="-1"
+    on.pointerdown={if event.button == 0 { game.trumpet() }}
+  >
+    <Icon name={icons.megaphone}/>
+    <span>"Trumpet"</span>
+  </button>
+}
+
+// The Space of a blast may still be down when a menu comes up, and its repeats mustn't press the
+// button that gets the focus.
+pub fn ignore_held_space(event: KeyEvent) {
+  if event.code == "Space" and event.repeat { event.prevent_default() }
 }
 
 // The empty handler for moves makes the button follow a pointer that slides off it.

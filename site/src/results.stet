@@ -6,6 +6,7 @@ import extra/zoomable { Zoomable }
 import ./game
 import ./ghosts
 import ./maps { ScrapeMap }
+import ./pad
 import ./rules/parade { clock_time }
 import ./rules/report { Entry, Report, Ribbon }
 import ./rules/splits
@@ -131,7 +132,7 @@ view ScrapeTable(entries: List<Entry>) {
 }
 
 view WhatNext(report: Report) {
-  <footer class="row">
+  <footer class="row" on.keydown={pad.ignore_held_space(event)}>
     <button class="primary" autofocus on.click={game.start(report.route)}>"Haul again"</button>
     <button on.click={game.watch()}>"Watch it back"</button>
     if report.route.next() is some(next) {

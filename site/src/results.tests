@@ -145,8 +145,9 @@ test "a scrape's pin or row opens the replay ten seconds before it" {
 }
 
 // Plays Miller's Lane as the old caller would, until a late swerve at the crowd beyond the finish.
-// Returns the same parade, worked out with no page, just after it has crossed the line.
-fn swerve_home(tab: BrowserTab) -> Parade {
+// Returns the same parade, worked out with no page, just after it has crossed the line. With
+// `blast_tick`, Space goes down then, and stays down.
+fn swerve_home(tab: BrowserTab, blast_tick: Int? = none) -> Parade {
   town = Town(:mill)
   var parade = Parade(town), held = List<Text>()
   tab.set_frame_rate(4)
@@ -155,8 +156,11 @@ fn swerve_home(tab: BrowserTab) -> Parade {
   while not parade.is_home() {
     call = if parade.ticks < 70 * 60 { old_caller.next_call(parade, town) } else { swerve }
     change_keys(tab, edit held, call)
+    if blast_tick == parade.ticks { tab.key_down("space") }
     wait(0.5s)
-    for _ in 0..30 { parade.advance(call, town) }
+    for _ in 0..30 {
+      parade.advance(call, town, is_trumpeting: blast_tick == parade.ticks)
+    }
   }
 
   expect tab.texts(role(:status)) == ["Harvest home!"]
@@ -191,4 +195,20 @@ test "a parade that's left as soon as it's home keeps its record" {
   expect tab.texts(css("nav small"))[0]
     == "Best time {clock_time(parade.seconds())}. Fewest scrapes 0."
   expect tab.count(css("nav .won")) == 3
+}
+
+test "a parade with a blast wins as any other does, and a Space that's still down presses nothing" {
+  set_time_limit(5m)
+  tab = open_game(500, 320)
+  parade = swerve_home(tab, blast_tick: 60)
+  expect parade.blasts_left == 2 and figures(tab, "#blasts") == ["2"]
+  finish(tab)
+  tab.key_repeat("space")
+  tab.key_up("space")
+  expect tab.count(css(".ribbons .won")) == 3
+  saved = json.decode<Records>(tab.stored(:local, "records") else "\{}")
+  expect saved.mill == Best { seconds: parade.seconds(), scrapes: 0, ribbons: Ribbon.all }
+  expect saved_ghost(tab)?.ticks == parade.finish_tick
+  tab.press("space")
+  expect figures(tab, "#time, #blasts") == ["0:00", "3"]
 }

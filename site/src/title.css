@@ -5,8 +5,8 @@
   display: flex;
   flex-direction: column;
   justify-content: safe center;
-  gap: 1rem;
-  padding: 1.5rem 2.25rem;
+  gap: 0.8rem;
+  padding: 0.8rem 2.25rem;
   overflow-y: auto;
   background: var(--panel);
   border-right: 3px solid var(--gold);
@@ -16,6 +16,7 @@ h1 { margin: 0; font-size: 3.3rem; line-height: 1; color: var(--gold) }
 h1 small { display: block; font-size: 1em; color: var(--cream) }
 p { margin: 0; line-height: 1.5 }
 .aside { font-size: 0.9rem; color: var(--faded) }
+.aside b { color: var(--gold) }
 
 dl { display: grid; gap: 0.4rem; margin: 0 }
 dl > div { display: flex; align-items: center }
@@ -77,6 +78,7 @@ button small { grid-column: 1 / -1; font-size: 0.9rem; color: var(--faded) }
 
 /* A phone on its side has room for the names of the calls, but not for what they do. */
 @media (max-height: 480px) {
+  .title { gap: 0.4rem; padding-block: 0.5rem }
   dl { grid-auto-flow: column }
   dd { display: none }
 }

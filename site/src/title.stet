@@ -22,7 +22,10 @@ pub view Title() {
       <Key cap="←" color={colors.side_color(:left)} call="Left">"Skids the wagon to the left"</Key>
       <Key cap="→" color={colors.side_color(:right)} call="Right">"Skids it to the right"</Key>
     </dl>
-    <p class="aside">"Hold a key or its button. With none held, the call is Steady."</p>
+    <p class="aside">
+      "Hold a key or its button. With none held, the call is Steady."<br/>
+      "Late? "<b>"Space"</b>" or "<b>"Trumpet"</b>" doubles a call's speed, three times a parade."
+    </p>
     <nav aria-label="Routes">
       for route in Route.all { <RouteButton route={route}/> }
     </nav>

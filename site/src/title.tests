@@ -18,6 +18,17 @@ test "each route shows its own record and ribbons" {
   expect tab.texts(role(:tooltip)) == ["Won: Before the bell"]
 }
 
+test "the trumpet is explained, and the whole title still fits the screen" {
+  (width, height) = each((1280, 720), (390, 780), (844, 390))
+  tab = open_game(width, height)
+  expect tab.has_text(
+    css(".aside"),
+    "Space or Trumpet doubles a call's speed, three times a parade.",
+  )
+  legend = tab.bounding_box(css(".legend"))
+  expect legend.y + legend.height <= F64(height)
+}
+
 test "records that can't be read don't stop the game" {
   set_time_limit(2m)
   tab = open_game()
