@@ -3,7 +3,7 @@
 import browser
 import ../rules/calls { Call }
 import ../rules/parade { Parade }
-import ../rules/rope { hauler_count }
+import ../rules/rope { gang_size, hauler_count }
 import ../rules/vector { Vector }
 import ../rules/wagon { tick_seconds }
 import ./brush { Brush }
@@ -13,7 +13,9 @@ import ./tower
 
 const ribbons: List<Text> = ["#e8432a", "#fff1d0", "#1f9a8e", "#f5bd3a"]
 const ink = "#24141c"
+const brass = "#ffd21f"
 const splinter_ticks = 25
+const haulers_between_waves = 12
 
 // A number from 0 to 1 that looks random, and is always the same for the same seed.
 fn scatter(seed: Int) -> F64 { (F64(seed) * 12.9898).sin().abs() * 437.585 % 1.0 }
@@ -85,27 +87,62 @@ pub fn paint_splinters(brush: Brush, parade: Parade) {
   }
 }
 
-// A word rides beside the ropes at the front of each call that's still on its way.
+// A word rides beside the ropes at the front of each call that's still on its way. The trumpeted
+// ones are painted last, so that no other word hides them.
 pub fn paint_call_fronts(brush: Brush, parade: Parade) {
   line = parade.ropes[parade.ropes.size - 1]
-  for number in line.relay.heard[hauler_count - 1] + 1..=line.relay.heard[0] {
-    spot =
-      brush.camera.project(Point { ground: line.point_at(line.relay.reach(number) - 1), z: 1.0 })
-    paint_word(brush.pen, line.relay.calls[number], spot.x + spot.scale * 1.6, spot.y)
+  for is_trumpeted in [false, true] {
+    for number in line.relay.heard[hauler_count - 1] + 1..=line.relay.heard[0] {
+      if line.relay.trumpeted.has(number) != is_trumpeted { continue }
+      front = line.relay.reach(number) - 1
+      if is_trumpeted { paint_blast(brush, parade, front) }
+      spot = brush.camera.project(Point { ground: line.point_at(front), z: 1.0 })
+      call = line.relay.calls[number]
+      paint_word(brush.pen, call, is_trumpeted, spot.x + spot.scale * 1.6, spot.y)
+    }
   }
 }
 
-fn paint_word(pen: CanvasRenderingContext2D, call: Call, x: F64, y: F64) {
+// Brass waves cross all the ropes, from the hauler at the front backward.
+fn paint_blast(brush: Brush, parade: Parade, front: Int) {
+  for wave in 0..3 {
+    hauler = front - wave * haulers_between_waves
+    if hauler < 0 { return }
+    left = parade.ropes[0].point_at(hauler)
+    right = parade.ropes[parade.ropes.size - 1].point_at(hauler)
+    onward = parade.ropes[0].span(hauler / gang_size).unit()
+    radius = left.distance_to(right) / 2.0 + 2.0 - F64(wave) * 0.6
+    points = List.filled_by(9, step => {
+      aside = F64(step) / 4.0 - 1.0
+      bow = onward.to_the_right() * aside - onward * (aside * aside * 0.6)
+      Point { ground: left.mix(right, 0.5) + bow * radius, z: 1.6 }
+    })
+
+    brush.line(points, 0.8, ink)
+    brush.line(points, 0.5, brass)
+  }
+}
+
+fn paint_word(pen: CanvasRenderingContext2D, call: Call, is_trumpeted: Bool, x: F64, y: F64) {
   word = call.words() + "!"
   pen.font = "700 15px Georgia, serif"
   pen.text_baseline = :middle
-  pen.fill_style = colors.call_color(call)
-  pen.stroke_style = ink
-  pen.line_width = 2
   pen.begin_path()
   pen.round_rect(x, y - 12.0, pen.measure_text(word).width + 16.0, 24.0, 12.0)
+  if is_trumpeted {
+    outline(pen, 13.0, ink)
+    outline(pen, 10.0, brass)
+  }
+
+  pen.fill_style = colors.call_color(call)
   pen.fill()
-  pen.stroke()
+  outline(pen, 2.0, ink)
   pen.fill_style = ink
   pen.fill_text(word, x + 8.0, y + 1.0)
+}
+
+fn outline(pen: CanvasRenderingContext2D, pixels: F64, paint: Str) {
+  pen.stroke_style = paint
+  pen.line_width = pixels
+  pen.stroke()
 }
