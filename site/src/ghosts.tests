@@ -34,6 +34,39 @@ fn picture_ahead(tab: BrowserTab) -> List<TestColor> {
   })
 }
 
+// The colors on a grid over the nearer haulers, who all have one call.
+fn colors_on_ropes(tab: BrowserTab) -> List<TestColor> {
+  wait(0.4s)
+  List.filled_by(150, index => {
+    (x, y) = (384 + index % 5 * 8, 90 + index / 5 * 4)
+    tab.color_at(role(:img, "The wagon and its haulers"), F64(x), F64(y))
+  })
+}
+
+fn colorfulness(color: TestColor) -> Int {
+  max(color.r, max(color.g, color.b)) - min(color.r, min(color.g, color.b))
+}
+
+test "among haulers who have Steady, the ghost shows in grays and gives nobody a call's color" {
+  set_time_limit(3m)
+  tab = open_with_ghost(json.encode(Ghost(unguided(10))))
+  tab.click("Miller's Lane")
+  wait(1s)
+  hold(tab, "up", 1s)
+  wait(14s)
+  expect figures(tab, "#time, #near, #far") == ["0:15", "Steady", "Steady"]
+  tab.press("escape")
+  haunted = colors_on_ropes(tab)
+  tab.click("Show the ghost")
+  plain = colors_on_ropes(tab)
+  for index, color in haunted {
+    expect colorfulness(color) <= max(colorfulness(plain[index]), 6)
+  }
+
+  expect haunted.count(color => colorfulness(color) < 12) > 50
+  expect plain.count(color => colorfulness(color) < 12) < 5
+}
+
 test "the ghost goes by the clock, in practice too, but isn't in a replay or on another route" {
   set_time_limit(3m)
   faster = unguided(10)

@@ -2,7 +2,7 @@
 import browser
 import math { tau }
 import ./camera { Camera, Point, Spot }
-import ./model { Model }
+import ./model { Model, Shape }
 
 // Details are drawn where a meter takes up more than this share of the focal length.
 const detail_scale = 0.009
@@ -25,13 +25,33 @@ pub fn Brush.paint(self, model: Model) {
       wet = part.paint
     }
 
-    match part.shape {
-      :face(corners) => @trace(corners)
-      :ball(center, radius) => @trace_circle(center, radius)
-    }
+    @trace_shape(part.shape)
   }
 
   @pen.fill()
+}
+
+// Draws a model's edges in one paint, over a wash of another, and uses none of its own colors.
+// Each part's wash veils the lines behind it.
+pub fn Brush.sketch(self, model: Model, wash: Str, edges: Str) {
+  @pen.fill_style = wash
+  @pen.stroke_style = edges
+  @pen.line_width = 1
+  for part in model.parts {
+    if part.shape is :face(corners) and not @is_facing(corners) { continue }
+    @pen.begin_path()
+    @trace_shape(part.shape)
+    @pen.close_path()
+    @pen.fill()
+    @pen.stroke()
+  }
+}
+
+fn Brush.trace_shape(self, shape: Shape) {
+  match shape {
+    :face(corners) => @trace(corners)
+    :ball(center, radius) => @trace_circle(center, radius)
+  }
 }
 
 fn Brush.is_facing(self, corners: [Point]) -> Bool {

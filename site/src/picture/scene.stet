@@ -15,7 +15,8 @@ import ./tower
 
 const grass = "#98a05a"
 const shade = "rgb(62 38 84 / 0.26)"
-const ghost_opacity = 0.3
+const ghost_wash = "rgb(60 60 64 / 0.33)"
+const ghost_edges = "#e4e4e8"
 
 pub fn paint(
   brush: Brush,
@@ -77,12 +78,12 @@ fn paint_upright(
   camera = brush.camera
   people = crowd.haulers(parade) + crowd.onlookers(parade, town, camera)
   var queue = List<(F64, Upright)>()
+  wagon_distance = parade.wagon().center.distance_to(camera.foot)
   if ghost is some(cart) and camera.sees(cart.center, tower.height) {
-    // A ghost that's level with the wagon goes behind it, or the two would flicker.
-    queue.push((cart.center.distance_to(camera.foot) + 1.0, :ghost(cart)))
+    queue.push((ghost_depth(cart.center.distance_to(camera.foot), wagon_distance), :ghost(cart)))
   }
 
-  queue.push((parade.wagon().center.distance_to(camera.foot), :wagon))
+  queue.push((wagon_distance, :wagon))
   for index, model in scenery.standing {
     if camera.sees(model.center, model.radius) {
       queue.push((model.center.distance_to(camera.foot), :model(index)))
@@ -109,6 +110,13 @@ fn paint_upright(
   }
 }
 
+// A ghost goes by its tail, so that haulers who stand inside it don't hide its body and wheels. One
+// that's level with the wagon, or further off, still goes behind it, or the two would flicker.
+fn ghost_depth(distance: F64, wagon_distance: F64) -> F64 {
+  tail = distance - wagon.length / 2.0 - 1.0
+  if distance + 1.0 > wagon_distance { max(tail, wagon_distance + 0.01) } else { tail }
+}
+
 fn paint_wagon(brush: Brush, parade: Parade) {
   sway = flourishes.sway(parade)
   is_halting = parade.marshal.is_halting
@@ -116,11 +124,9 @@ fn paint_wagon(brush: Brush, parade: Parade) {
   flourishes.paint_ribbons(brush, parade)
 }
 
-// It keeps the wagon's own colors, since a tint over the haulers could be taken for a call.
+// It's a line drawing in grays, since any color over the haulers could be taken for a call.
 fn paint_ghost(brush: Brush, cart: Wagon) {
-  brush.pen.global_alpha = ghost_opacity
-  brush.paint(tower.build(cart, Vector {}, 0.0, false, brush.camera.foot))
-  brush.pen.global_alpha = 1.0
+  brush.sketch(tower.build(cart, Vector {}, 0.0, false, brush.camera.foot), ghost_wash, ghost_edges)
 }
 
 // The distance fades into the evening light.
