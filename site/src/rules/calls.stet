@@ -31,7 +31,7 @@ pub type Relay {
 }
   claim @calls.size > 0
   // A call is spoken when it's first given, whatever came before it.
-  claim every number in @trumpeted { number < @calls.size }
+  claim every number in @trumpeted { 0 <= number < @calls.size }
   claim every number in @heard { 0 <= number < @calls.size }
   // Calls never overtake: nobody has heard a call before everyone nearer the wagon has.
   claim every far in 0..@heard.size {
@@ -146,6 +146,16 @@ pub fn Relay.pass_on(edit self, is_listening: [Bool]) {
   claim every hauler in 0..@heard.size {
     @trumpeted.has(@heard[hauler]) or @heard[hauler] <= (old self).known_behind(hauler)
   }
+
+  // A trumpeted call gains two haulers if both are listening and have had the call before it. No
+  // call ever gains more.
+  claim every number in @trumpeted {
+    front = (old self).reach(number)
+    has_room = front + 2 <= (old self).reach(number - 1)
+    if has_room and is_listening[front] and is_listening[front + 1] { @reach(number) == front + 2 }
+  }
+
+  claim every number in 0..@calls.size { @reach(number) <= (old self).reach(number) + 2 }
 
   // Going from the far end means that each hauler hears only what was known before this.
   for hauler in reverse 0..@heard.size {

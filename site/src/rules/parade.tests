@@ -236,6 +236,18 @@ test "the fourth press of a parade does nothing" {
   expect arrivals == [("2.6", 2), ("7.6", 1), ("12.6", 0), ("19.2", 0)]
 }
 
+test "pressing at every tick makes the same parade as just the three presses that are blasts" {
+  town = Town(:mill)
+  var eager = Parade(town), sparing = Parade(town)
+  for tick in 0..20 * 60 {
+    call = if tick / 300 % 2 == 0 { pull } else { steady }
+    eager.advance(call, town, is_trumpeting: true)
+    sparing.advance(call, town, is_trumpeting: [0, 300, 600].has(tick))
+  }
+
+  expect eager == sparing and eager.blasts_left == 0
+}
+
 test "a press after the line does nothing" {
   set_time_limit(2m)
   home = unguided(10)
