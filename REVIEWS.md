@@ -36,3 +36,40 @@ Nothing was found that loses a record or breaks a proved rule.
 - **Should a key that's held all through a pause still count?** Hold ↑, and press Escape twice. The call is then Steady, until ↑ repeats or is pressed again. README.md doesn't say that a pause lets go of the keys.
 - **Should a tap on the dimmed Trumpet end a pause?** It does, since it's outside the menu. It costs no blast, but README.md says that a press in a pause does nothing.
 - **Should a ghost that's just behind be drawn over the wagon?** Race the ghost of one second's Pull on Miller's Lane, and hold Pull. At 0:07 most of your own wagon is gray.
+
+## 2027-01-09, a second review, at 0fcd6cb
+
+This one looked where the first didn't. The code hasn't changed since, so the first review's bugs still stand.
+
+**Tried, in the built page in Chromium:** obeying the advice, measuring the sound, the results' map, taps as one screen gives way to another, and Chapel Hill's picture at its corners and gate. Also tablets, windows up to 3440 pixels wide, large text, reduced motion, 30 to 240 frames a second, blocked storage, and pausing after the line to watch and take the ropes. Most runs stepped the page's frames by hand, and bugs 1 and 4 were seen on the real clock.
+
+**Tried, on the rules alone:** 14 beginners who follow the advice, up to 1.5 s late, and 150 sloppy parades. The 150 all got home, with no marshal's stop over six seconds and the wagon never seen more than 8 cm into a wall.
+
+Nothing was found that panics, loses a record or breaks a proved rule.
+
+### Bugs, worst first
+
+1. **On a phone, a late tap on a call throws the results away.**
+   - Input: a touch screen of 390 × 760. On Miller's Lane, hold Pull for a second and let the wagon get home. As it rolls on past the line, with the call buttons still showing, keep tapping Pull every 0.7 s or so.
+   - Right: the map stays, since SPEC.md says that the parade ends with it, and the tap was meant as a call.
+   - Seen: the results came up with "Choose a route" where Pull had been, and the next tap went to the title, less than a second later. Tapping Ease does the same, and Left, Right or Trumpet starts The Market Round. The record is kept, but the map, the streets' times and the replay can't be got back.
+2. **On Miller's Lane, a beginner who follows the advice can be left standing still.**
+   - Input: hold ↑ from the start, through "They're tiring". Then do as told: add → from 0:24 to 0:30.5, and at 0:31, on "Hold ↓ Ease to rest them", change ↑ for ↓. At "Hold ← Left now", about four seconds later, add ←.
+   - Right: the advice gets them moving again. README.md says that on this route "you're told when to call", and that slack ropes can't turn the wagon.
+   - Seen: the wagon stops by 0:43, and their arms are at 100% by 0:47. At 2:51 it still says "Hold ← Left now", with Left held. Nothing says to let go of Ease, though doing so sets it off.
+3. **A pin on the map can hide another scrape.**
+   - Input: on Chapel Hill, hold Pull for the first second and then nothing. It gets home in 3:50, with nine scrapes.
+   - Right: all nine places can be seen, on "a map of every scrape".
+   - Seen: eight dots. Pin 6 stands in the street, over the wagon's track and the whole of scrape 4's dot. Pin 5's line runs under pin 4, so scrape 5's dot looks like 4's. Of the 150 sloppy parades, two had a scrape's dot under a pin, and one had a marshal's stop under one.
+4. **The sound goes on for nearly three seconds after Mute, and into a replay.**
+   - Input: hold ↑ for four seconds, let go, and click Mute 0.2 s later. Or give a call, and at once click Pause and "Watch it back".
+   - Right: silence. README.md says of a replay that "It's silent".
+   - Seen, by measuring the page's output: the call's three echoes still play in both cases, as loud as ever. The first is a third as loud as the call.
+5. **With large text on a phone, the replay's bar runs off the screen.**
+   - Input: 390 × 760, with the browser's font size at 22 pixels instead of 16. Pause a parade, and watch it back.
+   - Right: the whole timeline and its buttons are on the screen, or can be scrolled to.
+   - Seen: the end of the timeline and a third of "Leave" are off the right edge.
+
+### For the owner to decide
+
+- **Should a double click on "Watch it back" move the replay?** On the results at 1280 × 720 or 390 × 760, the timeline comes up under that button. The second click or tap lands on it, so a replay of 2:03 opened at 1:12 or 1:32, where README.md says that it plays from the start.
