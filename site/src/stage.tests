@@ -1,0 +1,100 @@
+import test_tabs { BoundingBox, BrowserTab, css, wait }
+import ./helpers { figures, hold, open_on_phone, watch_from_pause }
+import ./picture/camera { Point, Spot }
+import ./rules/calls { Call }
+import ./rules/parade { Parade }
+import ./rules/town { Town }
+
+with test_tabs
+
+const thumb = 44.0
+
+// The wagon's body, and the ground from each side of it to a wall. `left` and `right` say how far
+// those are from its middle.
+fn body_and_street(cart: Wagon, left: F64, right: F64) -> List<Point> {
+  var points = cart.outline().corners.flat_map(ground => [0.0, 3.4].map(z => Point { ground, z }))
+  for ahead in [-4.0, 0.0, 4.0] {
+    for step in 0..=10 {
+      across = (left + right) * F64(step) / 10.0 - left
+      points.push(Point { ground: cart.point_at(ahead, across) })
+    }
+  }
+
+  points
+}
+
+// Whatever lies over the picture, but for the see-through boxes that hold it, covers no spot.
+fn expect_uncovered(tab: BrowserTab, spots: [Spot]) {
+  for box in tab.bounding_boxes(css("main *:not(canvas, .notices, .advice, .pad, .row)")) {
+    covered = spots.first_where(spot => {
+      box.x < spot.x < box.x + box.width and box.y < spot.y < box.y + box.height
+    })
+
+    expect covered.map(spot => (box, spot)) == none
+  }
+}
+
+fn expect_apart_on(screen: Screen, boxes: [BoundingBox]) {
+  for index, box in boxes {
+    expect 0.0 <= box.x and box.x + box.width <= screen.width
+    expect 0.0 <= box.y and box.y + box.height <= screen.height
+    expect boxes[..index].first_where(other => other.overlaps(box)).map(other => (other, box))
+      == none
+  }
+}
+
+// A parade has seven buttons, and a replay has four and its timeline.
+fn expect_all_in_reach(tab: BrowserTab, screen: Screen) {
+  controls = tab.bounding_boxes(css("button, input"))
+  expect controls.size == if tab.is_visible("Timeline") { 5 } else { 7 }
+  expect controls.all(box => box.width >= thumb and box.height >= thumb)
+  expect_apart_on(screen, controls)
+  expect figures(tab, "h1, dd, .ropes b").size == 9 and tab.is_visible("Where you are")
+  parts =
+    "header, .route-map, .ropes, .advice p, .notices p, .pad button, .replay :is(button, input)"
+  expect_apart_on(screen, tab.bounding_boxes(css(parts)))
+  expect not tab.overflows_horizontally(css("header, .ropes, .advice p, button"))
+}
+
+fn turn_to(tab: BrowserTab, width: Int, height: Int) -> Screen {
+  tab.resize(width, height)
+  Screen { width: F64(width), height: F64(height) }
+}
+
+// The page is at that second of Miller's Lane, after one second of Pull.
+fn expect_wagon_seen_at(tab: BrowserTab, seconds: Int) {
+  town = Town(:mill)
+  var parade = Parade(town)
+  for tick in 0..seconds * 60 {
+    parade.advance(Call { effort: if tick < 60 { :pull } else { :steady } }, town)
+  }
+
+  expect figures(tab, "#time") == ["0:{seconds}"]
+  half = town.leg_at(parade.station).width / 2.0
+  offset = town.street.locate(parade.wagon().center, parade.station).1
+  points = body_and_street(parade.wagon(), half + offset, half - offset)
+  for (width, height) in [(667, 375), (740, 360), (844, 390), (640, 360)] {
+    screen = turn_to(tab, width, height)
+    lens = Camera.behind(parade.wagon().center, camera.best_direction(parade), screen)
+    expect_uncovered(tab, points.map(point => lens.project(point)))
+    expect_all_in_reach(tab, screen)
+  }
+}
+
+test "on a phone on its side, the wagon and its gap to each wall are seen, in a replay too" {
+  set_time_limit(3m)
+  tab = open_on_phone()
+  tab.tap("Miller's Lane")
+  wait(1s)
+  hold(tab, "up", 1s)
+  wait(25s)
+  expect tab.is_visible("Corner to the right in 50 m.")
+  expect_wagon_seen_at(tab, 26)
+  wait(19s)
+  expect_wagon_seen_at(tab, 45)
+  watch_from_pause(tab)
+  for seconds in [26, 45] {
+    tab.type("Timeline", "{seconds * 60}")
+    expect_wagon_seen_at(tab, seconds)
+  }
+}
