@@ -1,9 +1,11 @@
 import test_tabs { BoundingBox, BrowserTab, css, wait }
-import ./helpers { figures, hold, open_on_phone, watch_from_pause }
+import ./helpers { figures, hold, open_on_phone, take_ropes_at, watch_from_pause }
 import ./picture/camera { Point, Spot }
 import ./rules/calls { Call }
 import ./rules/parade { Parade }
 import ./rules/town { Town }
+import ./rules/vector { Vector }
+import ./rules/wagon
 
 with test_tabs
 
@@ -97,4 +99,55 @@ test "on a phone on its side, the wagon and its gap to each wall are seen, in a 
     tab.type("Timeline", "{seconds * 60}")
     expect_wagon_seen_at(tab, seconds)
   }
+}
+
+// Wherever the wagon stands across the widest street, and however the ropes swing the camera.
+fn everywhere_in_the_street(screen: Screen) -> List<Spot> {
+  widest = Route.all.flat_map(route => route.legs()).map(leg => leg.width).max()
+    else panic("there are streets")
+  reach = widest - wagon.width / 2.0
+  cart = Wagon { center: Vector {}, forward: Vector.at_angle(0.0) }
+  var spots = List<Spot>()
+  for swing in -5..=5 {
+    lens = Camera.behind(cart.center, Vector.at_angle(F64(swing) / 10.0), screen)
+    spots.append(body_and_street(cart, reach, reach).map(point => lens.project(point)))
+  }
+
+  spots
+}
+
+// From 16:9 to 22:9.
+fn expect_street_clear_on_every_phone(tab: BrowserTab) {
+  for height in 360..=480 by 24 {
+    for ninths in [16, 17, 19, 22] {
+      screen = turn_to(tab, height * ninths / 9, height)
+      expect_uncovered(tab, everywhere_in_the_street(screen))
+      expect_all_in_reach(tab, screen)
+    }
+  }
+
+  _ = turn_to(tab, 640, 360)
+}
+
+test "nothing covers the wagon or the street beside it, on any phone on its side" {
+  set_time_limit(5m)
+  tab = open_on_phone()
+  tab.tap("Miller's Lane")
+  wait(1s)
+  tab.key_down("up")
+  wait(13s)
+
+  // These are the longest advice, and then the longest name of a call.
+  expect tab.is_visible("They're tiring. Let go of Pull, and save some for the corners.")
+  expect_street_clear_on_every_phone(tab)
+  tab.key_up("up")
+  hold(tab, "right", 6s)
+  expect figures(tab, "#near, #far") == ["Steady right", "Steady right"]
+  expect_street_clear_on_every_phone(tab)
+  watch_from_pause(tab)
+  tab.type("Timeline", "{13 * 60}")
+  expect_street_clear_on_every_phone(tab)
+  take_ropes_at(tab, 13)
+  expect figures(tab, ".notices p") == ["Practice", "3"]
+  expect_street_clear_on_every_phone(tab)
 }
