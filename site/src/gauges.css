@@ -78,12 +78,17 @@ dd.late { color: #ff9b85 }
   .advice p { padding: 0.4rem 0.8rem; font-size: 1rem }
 }
 
-@media (max-width: 760px) {
+@media (max-width: 760px), (max-height: 480px) {
   header { width: auto; min-width: 11.5rem; padding: 0.1rem 0.2rem 0.4rem 0.7rem }
   h1 { font-size: 1rem }
   dd { font-size: 1rem }
-  .notices { inset: 5.7rem var(--margin) auto; justify-items: start }
   .notices p { padding: 0.2rem 0.7rem; font-size: 1rem }
+  .ropes { gap: 0.2rem 0.9rem; padding: 0.45rem 0.7rem 0.6rem }
+  .ropes p { margin: 0; font-size: 0.72rem }
+}
+
+@media (max-width: 760px) {
+  .notices { inset: 5.7rem var(--margin) auto; justify-items: start }
   .advice { inset: auto var(--margin) calc(var(--controls-top) + 3.8rem) }
 
   .ropes {
@@ -91,10 +96,24 @@ dd.late { color: #ff9b85 }
     bottom: var(--controls-top);
     grid-template: auto auto / 3fr 2fr;
     grid-auto-flow: column;
-    gap: 0.2rem 0.9rem;
     width: auto;
-    padding: 0.45rem 0.7rem 0.6rem;
+  }
+}
+
+@media (max-height: 480px) and (orientation: landscape) {
+  header, .ropes { width: var(--gauge-width) }
+  .ropes { inset: calc(var(--margin) + 6rem) auto auto var(--margin); grid-template: none; grid-auto-flow: row }
+  .notices { inset: var(--top-middle); justify-items: center }
+  .notices .count { position: static; width: 3rem; translate: none; font-size: 2rem; line-height: 3rem }
+
+  /* A replay's timeline has the top of the screen. */
+  :global(.watching) .notices { inset: auto auto calc(var(--margin) + 4.4rem) var(--margin) }
+
+  .advice, :global(.watching) .advice {
+    inset: calc(var(--margin) + var(--map-size) + 0.4rem) var(--margin) auto auto;
+    justify-content: end;
+    width: var(--gauge-width);
   }
 
-  .ropes p { margin: 0; font-size: 0.72rem }
+  .advice p { padding: 0.4rem 0.6rem; font-size: 1rem; line-height: 1.2 }
 }

@@ -6,7 +6,7 @@ text { text-anchor: middle; dominant-baseline: central }
   position: fixed;
   top: var(--margin);
   right: var(--margin);
-  width: clamp(5rem, 22vmin, 10.5rem);
+  width: var(--map-size);
   border: 1px solid var(--edge);
   border-radius: var(--radius);
   background: var(--panel);

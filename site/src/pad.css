@@ -43,3 +43,16 @@ button[aria-pressed="true"] :global(*), .trumpet:active :global(*) { color: var(
     grid-template: "left right trumpet ease pull" 4.2rem / 1fr 1fr 1.1fr 1fr 1fr;
   }
 }
+
+@media (max-height: 480px) and (orientation: landscape) {
+  .pad {
+    left: var(--margin);
+    grid-template:
+      ". . . trumpet trumpet" 3.2rem
+      "left right . ease pull" 4rem
+      / var(--corner-columns);
+    pointer-events: none;
+  }
+
+  button { font-size: 0.9rem; pointer-events: auto }
+}

@@ -39,3 +39,27 @@ input::-moz-range-thumb { box-sizing: border-box; width: var(--thumb); height: 2
   .replay { left: var(--margin) }
   button:not(.icon) { padding-inline: 0.55rem }
 }
+
+/* The timeline goes along the top, and the buttons go where the calls' buttons are. */
+@media (max-height: 480px) and (orientation: landscape) {
+  .replay { inset: var(--top-middle); padding-block: 0 }
+
+  .row {
+    position: fixed;
+    inset: auto var(--margin) var(--margin);
+    display: grid;
+    grid-template:
+      ". . . take take" 3.2rem
+      "play speed . leave leave" 4rem
+      / var(--corner-columns);
+    pointer-events: none;
+  }
+
+  .row small { display: none }
+  .row button { width: 100%; height: 100%; margin: 0; padding: 0; white-space: normal; pointer-events: auto }
+  .row button:not(.primary, [aria-pressed="true"]) { background: var(--panel) }
+  .play { grid-area: play }
+  .speed { grid-area: speed }
+  .take { grid-area: take }
+  .leave { grid-area: leave }
+}

@@ -11,23 +11,25 @@ pub view ReplayBar(watched: Replay) {
     <Timeline tick={watched.moment.ticks}/>
     <div class="row">
       <button
-        class="icon"
+        class="icon play"
         aria-label={if watched.is_playing { "Pause" } else { "Play" }}
         autofocus
         on.click={game.play_or_pause()}
       >
         <Icon name={if watched.is_playing { icons.pause } else { icons.play }}/>
       </button>
-      <button aria-pressed={watched.is_fast} on.click={game.switch_speed()}>"{fast_speed}×"</button>
+      <button class="speed" aria-pressed={watched.is_fast} on.click={game.switch_speed()}>
+        "{fast_speed}×"
+      </button>
       <small>"← → move five seconds"</small>
       <button
-        class="primary end"
+        class="primary end take"
         disabled={not watched.can_take_ropes()}
         on.click={game.take_ropes()}
       >
         "Take the ropes"
       </button>
-      <button on.click={game.stop_watching()}>"Leave"</button>
+      <button class="leave" on.click={game.stop_watching()}>"Leave"</button>
     </div>
   </section>
 }

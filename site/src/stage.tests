@@ -51,7 +51,7 @@ fn expect_all_in_reach(tab: BrowserTab, screen: Screen) {
   expect controls.size == if tab.is_visible("Timeline") { 5 } else { 7 }
   expect controls.all(box => box.width >= thumb and box.height >= thumb)
   expect_apart_on(screen, controls)
-  expect figures(tab, "h1, dd, .ropes b").size == 9 and tab.is_visible("Where you are")
+  expect figures(tab, "h1, dd, .ropes b").size == 9 and tab.is_visible(css(".route-map"))
   parts =
     "header, .route-map, .ropes, .advice p, .notices p, .pad button, .replay :is(button, input)"
   expect_apart_on(screen, tab.bounding_boxes(css(parts)))
