@@ -1,8 +1,8 @@
 import json
-import test_tabs { BrowserTab, becomes_true, css, role, wait }
+import test_tabs { BoundingBox, BrowserTab, becomes_true, css, role, wait }
 import ./helpers {
   change_keys, expect_every_tip_by_keyboard, figures, finish, hold, number_in, open_game,
-  saved_ghost, set_off_unguided, start_route,
+  open_on_phone, saved_ghost, set_off_unguided, start_route,
 }
 import ./rules/calls { Call }
 import ./rules/old_caller
@@ -211,4 +211,62 @@ test "a parade with a blast wins as any other does, and a Space that's still dow
   expect saved_ghost(tab)?.ticks == parade.finish_tick
   tab.press("space")
   expect figures(tab, "#time, #blasts") == ["0:00", "3"]
+}
+
+// Returns in the very frame that brings the results.
+fn wait_for_results(tab: BrowserTab) {
+  for _ in 0..100 {
+    if not tab.is_visible("Haul again") { wait(0.2s) }
+  }
+
+  expect tab.is_visible("Haul again")
+}
+
+fn middle_of(box: BoundingBox) -> (F64, F64) { (box.x + box.width / 2.0, box.y + box.height / 2.0) }
+
+fn finger_down_at(tab: BrowserTab, place: (F64, F64)) {
+  tab.finger_down(css("body"), place.0, place.1)
+}
+
+test "a late tap where Pull was leaves the results up, and the buttons go at the line" {
+  set_time_limit(5m)
+  tab = open_on_phone()
+  set_off_unguided(tab, 1s)
+  wait(122s)
+  tab.resize(390, 760)
+  pull = middle_of(tab.bounding_box(role(:button, "Pull")))
+  wait(1s)
+  expect tab.texts(role(:status)) == ["Harvest home!"]
+  buttons_after_line = tab.count(css(".pad button"))
+  wait_for_results(tab)
+  wait(0.5s)
+  for held in [0s, 2s] {
+    finger_down_at(tab, pull)
+    wait(held)
+    tab.finger_up()
+    expect figures(tab, ".ribbons strong") == ["4 scrapes", "2:03 of 1:25", "2 stops"]
+  }
+
+  expect buttons_after_line == 0
+  tab.tap("Choose a route")
+  expect tab.is_visible("Chapel Hill")
+}
+
+test "a late Space or Enter starts no parade, and there's no wait after a replay" {
+  set_time_limit(5m)
+  tab = open_game()
+  set_off_unguided(tab, 1s)
+  wait(2m)
+  wait_for_results(tab)
+  wait(0.5s)
+  for key in ["space", "enter"] {
+    tab.press(key)
+    expect tab.is_visible("Haul again")
+  }
+
+  wait(1s)
+  tab.click("Watch it back")
+  tab.press("escape")
+  tab.click("Haul again")
+  expect figures(tab, "#time") == ["0:00"] and tab.is_visible("Hold ↑ Pull to set off.")
 }
