@@ -2,7 +2,7 @@ import json
 import test_tabs { BoundingBox, BrowserTab, becomes_true, css, role, wait }
 import ./helpers {
   change_keys, expect_every_tip_by_keyboard, figures, finish, hold, number_in, open_game,
-  open_on_phone, saved_ghost, set_off_unguided, start_route,
+  open_on_phone, saved_ghost, set_off_unguided, start_route, take_ropes_at,
 }
 import ./rules/calls { Call }
 import ./rules/old_caller
@@ -269,4 +269,90 @@ test "a late Space or Enter starts no parade, and there's no wait after a replay
   tab.press("escape")
   tab.click("Haul again")
   expect figures(tab, "#time") == ["0:00"] and tab.is_visible("Hold ↑ Pull to set off.")
+}
+
+type Presser = finger | mouse | enter | space
+
+fn press_down(tab: BrowserTab, presser: Presser, target: Str) {
+  (x, y) = middle_of(tab.bounding_box(target))
+  match presser {
+    :finger => finger_down_at(tab, (x, y))
+    :mouse => {
+      tab.point_at(css("body"), x, y)
+      tab.pointer_down()
+    }
+    :enter | :space => {
+      tab.focus(target)
+      tab.key_down(presser.name)
+    }
+  }
+}
+
+// A key repeats while it's held.
+fn let_up_after(tab: BrowserTab, presser: Presser, held: Duration) {
+  wait(held)
+  match presser {
+    :finger => tab.finger_up()
+    :mouse => tab.pointer_up()
+    :enter | :space => {
+      if held > 0s { tab.key_repeat(presser.name) }
+      tab.key_up(presser.name)
+    }
+  }
+}
+
+// From a replay of the unguided parade, by way of its last moments in practice.
+fn roll_on_past_line(tab: BrowserTab) {
+  take_ropes_at(tab, 123)
+  wait(5.4s)
+  expect tab.texts(role(:status)) == ["Harvest home!"]
+}
+
+test "no press that begins before the results have been up for a second leaves them" {
+  set_time_limit(10m)
+  tab = open_game()
+  set_off_unguided(tab, 1s)
+  wait(2m)
+  wait_for_results(tab)
+  tab.resize(700, 760)
+  ways_out = tab.texts(css("footer button")) + ["Watch scrape 3", "Goose Street, the flour cart"]
+  expect ways_out.size == 6
+  wait(1s)
+  tab.click("Watch it back")
+  var turn = 0
+  for presser in Presser.all {
+    for (delay, held) in [(0s, 3s), (0.4s, 0.7s), (0.9s, 0.2s)] {
+      roll_on_past_line(tab)
+      wait_for_results(tab)
+      wait(delay)
+      for target in ways_out {
+        press_down(tab, presser, target)
+        let_up_after(tab, presser, 0s)
+        expect tab.is_visible("Haul again")
+      }
+
+      // Only one press can be held past the second, so the ways out take turns.
+      turn += 1
+      press_down(tab, presser, ways_out[turn % ways_out.size])
+      let_up_after(tab, presser, held)
+      expect tab.is_visible("Haul again")
+
+      // The very next press counts.
+      press_down(tab, presser, ["Watch it back", "Watch scrape 3"][turn % 2])
+      let_up_after(tab, presser, 0s)
+      expect tab.is_visible("Timeline")
+    }
+  }
+
+  // A finger or a key may be down already, with a button coming up under it.
+  tab.press("escape")
+  place = middle_of(tab.bounding_box("Choose a route"))
+  for presser in [Presser.finger, :enter, :space] {
+    tab.click("Watch it back")
+    roll_on_past_line(tab)
+    if presser == :finger { finger_down_at(tab, place) } else { tab.key_down(presser.name) }
+    wait_for_results(tab)
+    let_up_after(tab, presser, 1.2s)
+    expect tab.is_visible("Haul again")
+  }
 }
