@@ -14,12 +14,15 @@ import ./title { Title }
 
 const skip_seconds = 5
 
+// A call's button may have gone by the time that it's let go, so the whole page listens for that.
 view Page() {
   <main
     class="dark"
     class.watching={game.watched is not none}
     on.keydown={hear_key(event)}
     on.keyup={game.release(:key(event.code))}
+    on.pointerup={game.release(:pointer(event.id))}
+    on.pointercancel={game.release(:pointer(event.id))}
   >
     <Stage/>
     if game.watched is some(watched) {
@@ -33,7 +36,7 @@ view Page() {
         :playing | :paused => {
           <Gauges/>
           <RouteMap/>
-          <Pad/>
+          if not game.current.is_home() { <Pad/> }
         }
       }
       if game.phase == :paused { <PauseMenu/> }

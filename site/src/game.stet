@@ -22,6 +22,9 @@ const closing_ticks = 2 * ticks_per_second
 // The count before a parade that's taken over goes on.
 const count_ticks = 3 * ticks_per_second
 
+// A press that begins sooner than this after the results come up was meant as a call.
+const settling_time = 1s
+
 pub type Phase = title | playing | paused | finished(Report)
 
 pub var phase = Phase.title
@@ -54,6 +57,7 @@ pub live count = @count_ticks_left.ceil_div(ticks_per_second)
 
 // The report waits here while the wagon rolls on.
 var report_at_line: Report? = none
+pub var are_results_settled = false
 
 live saved = storage.slot("records", Records {})
 pub live best_so_far = @saved.value
@@ -124,7 +128,7 @@ pub fn take_ropes() {
   @count_ticks_left = count_ticks
   @phase = :playing
 
-  // A button that was held as the results came up never heard that it was let go.
+  // A pointer that was held at the line may have been let go unheard.
   let_go()
 }
 
@@ -152,6 +156,13 @@ task pause_when_away {
     await Window.wait_for(["blur"])
     pause()
   }
+}
+
+task settle_results {
+  run while @phase is :finished(_)
+
+  await sleep(settling_time)
+  @are_results_settled = true
 }
 
 task keep_time {
@@ -208,6 +219,7 @@ fn wind_up(finished: Recording) {
 
     @report_at_line = outcome
   } else if parade.finish_tick == parade.ticks - closing_ticks {
+    @are_results_settled = false
     @phase = :finished(@report_at_line.take() else panic("a parade that's home has been judged"))
   }
 }

@@ -125,9 +125,17 @@ test "a button that was still held when the results came up isn't held in practi
   set_time_limit(5m)
   tab = open_game()
   set_off_unguided(tab, 10s)
-  wait(107s)
+  wait(105.6s)
   tab.finger_down(role(:button, "Ease"), 20.0, 20.0)
-  expect pressed(tab) == ["Ease"]
+  tab.finger_down(role(:button, "Left"), 20.0, 20.0, finger: 2)
+  expect pressed(tab) == ["Left", "Ease"]
+
+  // A finger that lifts is heard, though its button has gone.
+  wait(1.4s)
+  expect tab.texts(role(:status)) == ["Harvest home!"] and figures(tab, "#near") == ["Ease left"]
+  tab.finger_up(finger: 2)
+  wait(0.2s)
+  expect figures(tab, "#near") == ["Ease"]
   finish(tab)
   tab.finger_up()
   tab.click("Watch it back")

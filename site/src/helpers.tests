@@ -37,7 +37,11 @@ pub fn pressed(tab: BrowserTab) -> List<Text> {
   tab.texts(css("[aria-label=Calls] [aria-pressed=true]"))
 }
 
-pub fn finish(tab: BrowserTab) { expect becomes_true(4m, () => tab.is_visible("Haul again")) }
+// The results take no press in their first second.
+pub fn finish(tab: BrowserTab) {
+  expect becomes_true(4m, () => tab.is_visible("Haul again"))
+  wait(1s)
+}
 
 pub fn number_in(tab: BrowserTab, target: Str, name: Str) -> F64 {
   tab.attribute(css(target), name)?.to_float() else panic("{target} has no {name}")

@@ -40,8 +40,6 @@ view HoldButton(control: Control) {
     style.color={color_of(control)}
     on.pointerdown={if event.button == 0 { game.press(:pointer(event.id), control) }}
     on.pointermove={}
-    on.pointerup={game.release(:pointer(event.id))}
-    on.pointercancel={game.release(:pointer(event.id))}
   >
     <Icon name={arrow_of(control)}/>
     <span>{control.label}</span>

@@ -213,10 +213,10 @@ test "a parade with a blast wins as any other does, and a Space that's still dow
   expect figures(tab, "#time, #blasts") == ["0:00", "3"]
 }
 
-// Returns in the very frame that brings the results.
+// Returns just as the results come up, so long as every wait has been in tenths of a second.
 fn wait_for_results(tab: BrowserTab) {
   for _ in 0..100 {
-    if not tab.is_visible("Haul again") { wait(0.2s) }
+    if not tab.is_visible("Haul again") { wait(0.1s) }
   }
 
   expect tab.is_visible("Haul again")
@@ -314,7 +314,7 @@ test "no press that begins before the results have been up for a second leaves t
   set_off_unguided(tab, 1s)
   wait(2m)
   wait_for_results(tab)
-  tab.resize(700, 760)
+  tab.resize(780, 700)
   ways_out = tab.texts(css("footer button")) + ["Watch scrape 3", "Goose Street, the flour cart"]
   expect ways_out.size == 6
   wait(1s)
