@@ -54,6 +54,7 @@ test "pulling wears their arms out, and easing rests them" {
   tab.key_down("down")
   wait(20s)
   expect figures(tab, "#arms, #speed") == ["100%", "0 km/h"]
+  expect tab.texts(role(:status)) == ["Let go of Ease to set off."]
 }
 
 test "muting is remembered, and the keys still work after a click on it" {

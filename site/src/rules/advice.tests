@@ -1,4 +1,5 @@
 import ./calls { Call, Effort }
+import ./helpers { pull, steady }
 import ./routes { Route }
 
 fn words_at(station: F64, town: Town) -> Text { road_ahead(station, town)?.words() else "" }
@@ -103,4 +104,58 @@ test "a corner and a lesson in turning come before arms that are coming back, bu
   expect said_at(:mill, 22, 23) == "Hold → Right now."
   expect said_at(:chapel, 9, 9) == "A hill is coming. Save their arms for it."
   expect said_at(:chapel, 9, 10) == "Their arms are coming back…"
+}
+
+const ease = Call { effort: :ease }
+
+// Gives a call until the clock reaches some second, and returns what's said then.
+fn said_after(edit parade: Parade, town: Town, call: Call, until: F64) -> Text {
+  while F64(parade.ticks) < until * 60.0 { parade.advance(call, town) }
+
+  advise(parade, town)?.words() else ""
+}
+
+test "a lesson in turning says to let go of Ease" {
+  set_time_limit(2m)
+  town = Town(:mill)
+  var parade = Parade(town)
+  _ = said_after(edit parade, town, pull, 24.0)
+  _ = said_after(edit parade, town, Call { ..pull, side: :right }, 30.5)
+  _ = said_after(edit parade, town, pull, 31.0)
+  lesson = "Let go of Ease, and hold ← Left now."
+  expect said_after(edit parade, town, ease, 36.0) == lesson
+  _ = said_after(edit parade, town, ease, 37.0)
+  expect said_after(edit parade, town, Call { ..ease, side: :left }, 50.0) == lesson
+  expect parade.wagon().speed == 0.0 and parade.arms_percent() == 100
+  expect said_after(edit parade, town, Call { ..steady, side: :left }, 56.0) == "Hold → Right now."
+  expect (parade.wagon().speed * 3.6).round() == 5.0
+}
+
+test "a rested crowd that has stopped is told to set off, before a corner" {
+  set_time_limit(2m)
+  town = Town(:market)
+  var parade = Parade(town)
+  _ = said_after(edit parade, town, pull, 18.0)
+  expect said_after(edit parade, town, ease, 21.0) == "Corner to the left in 30 m."
+  expect said_after(edit parade, town, ease, 48.0) == "Let go of Ease to set off."
+  expect said_after(edit parade, town, steady, 49.0) == "Corner to the left in 10 m."
+  expect said_at(:mill, 3, 23) == "Let go of Ease to set off."
+}
+
+test "the end of a turn doesn't hide the advice to set off" {
+  set_time_limit(2m)
+  town = Town(:mill)
+  var parade = Parade(town)
+  expect said_after(edit parade, town, Call { ..ease, side: :left }, 1.0)
+    == "Let go of Ease to set off."
+}
+
+test "a wagon that has come to rest against a house is told to set off, after the scrape" {
+  set_time_limit(2m)
+  town = Town(:mill)
+  var parade = Parade(town)
+  expect said_after(edit parade, town, Call { ..steady, side: :left }, 54.0)
+    == "Scraping house no. 15! Call right."
+  expect said_after(edit parade, town, ease, 114.0)
+    == "Scraping house no. 17! Call right. Let go of Ease to set off."
 }
