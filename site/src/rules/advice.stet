@@ -54,6 +54,17 @@ pub fn advise(parade: Parade, town: Town) -> Advice? {
       and (town.route != :mill or lesson_for(parade, town) is none)
   }
 
+  // Whoever holds Ease is never left standing, rested, with no word to let go of it, unless it's
+  // the marshal who is holding them.
+  spec is_easing = parade.ticks != 0 and parade.latest_call().effort == :ease
+  spec is_idle = is_easing and parade.arms_percent() >= 85 and parade.wagon().speed * 3.6 < 0.5
+  claim if is_idle and not parade.is_home() and not parade.marshal.is_halting {
+    result is some(said) and said.words().contains("Let go of Ease")
+  }
+
+  // Slack ropes can't turn the wagon, so they're never told just to hold a turn.
+  claim if is_easing { result is not some(:call_now(_)) }
+
   if parade.ticks == 0 { return :begin }
   if parade.is_home() { return :home }
   if parade.marshal.is_halting { return :halted }

@@ -1,3 +1,4 @@
+import random
 import ./calls { Call, Effort }
 import ./helpers { pull, steady }
 import ./routes { Route }
@@ -158,4 +159,20 @@ test "a wagon that has come to rest against a house is told to set off, after th
     == "Scraping house no. 15! Call right."
   expect said_after(edit parade, town, ease, 114.0)
     == "Scraping house no. 17! Call right. Let go of Ease to set off."
+}
+
+// The claims leave out a marshal's stop, so it has to end by itself.
+test "whoever eases at a marshal's stop is soon told to let go" {
+  set_time_limit(3m)
+  town = Town(each(Route.all))
+  var parade = Parade(town), rng = random.new(each(0..2)), call = pull
+  while not parade.marshal.is_halting {
+    expect not parade.is_home()
+    if parade.ticks % 240 == 0 { call = Call { ..steady, side: Side.all[rng.below(3)] } }
+    parade.advance(call, town)
+  }
+
+  easing = Call { ..ease, side: Side.all[rng.below(3)] }
+  until = F64(parade.seconds()) + 20.0
+  expect said_after(edit parade, town, easing, until).contains("Let go of Ease")
 }
