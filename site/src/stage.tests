@@ -137,7 +137,7 @@ test "nothing covers the wagon or the street beside it, on any phone on its side
   tab.key_down("up")
   wait(13s)
 
-  // These are the longest advice, and then the longest name of a call.
+  // This advice takes as many lines as any, and Steady right is the longest name of a call.
   expect tab.is_visible("They're tiring. Let go of Pull, and save some for the corners.")
   expect_street_clear_on_every_phone(tab)
   tab.key_up("up")

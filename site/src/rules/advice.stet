@@ -18,10 +18,13 @@ pub type Advice =
   | home
   | halted
   | scraping(name: Text, away: Side)
+  | idle_against(name: Text, away: Side)
+  | idle
   | tiring
   | spent
   | resting
   | call_now(Side)
+  | call_instead_of_ease(Side)
   | let_go
   | corner(side: Side, distance: Int)
   | hill_ahead
@@ -33,10 +36,13 @@ pub fn Advice.words(self) -> Text {
     :home => "Harvest home!"
     :halted => "The marshal has stopped you until the way is clear."
     :scraping(name, away) => "Scraping {name}! Call {away.name}."
+    :idle_against(name, away) => "Scraping {name}! Call {away.name}. Let go of Ease to set off."
+    :idle => "Let go of Ease to set off."
     :tiring => "They're tiring. Let go of Pull, and save some for the corners."
     :spent => "Their arms are spent. Hold ↓ Ease to rest them."
     :resting => "Their arms are coming back…"
-    :call_now(side) => if side == :left { "Hold ← Left now." } else { "Hold → Right now." }
+    :call_now(side) => "Hold {key_for(side)} now."
+    :call_instead_of_ease(side) => "Let go of Ease, and hold {key_for(side)} now."
     :let_go => "Let go. The far haulers will finish the turn."
     :corner(side, distance) => "Corner to the {side.name} in {distance} m."
     :hill_ahead => "A hill is coming. Save their arms for it."
@@ -44,7 +50,13 @@ pub fn Advice.words(self) -> Text {
   }
 }
 
-pub fn Advice.is_urgent(self) -> Bool { self is :halted | :scraping(_, _) | :spent }
+fn key_for(side: Side) -> Str {
+  if side == :left { "← Left" } else { "→ Right" }
+}
+
+pub fn Advice.is_urgent(self) -> Bool {
+  self is :halted | :scraping(_, _) | :idle_against(_, _) | :spent
+}
 
 pub fn advise(parade: Parade, town: Town) -> Advice? {
   // News of their arms never hides a scrape, a corner or a lesson in turning.
@@ -55,25 +67,34 @@ pub fn advise(parade: Parade, town: Town) -> Advice? {
   }
 
   // Whoever holds Ease is never left standing, rested, with no word to let go of it, unless it's
-  // the marshal who is holding them.
-  spec is_easing = parade.ticks != 0 and parade.latest_call().effort == :ease
-  spec is_idle = is_easing and parade.arms_percent() >= 85 and parade.wagon().speed * 3.6 < 0.5
-  claim if is_idle and not parade.is_home() and not parade.marshal.is_halting {
+  // the marshal who is holding them. Nobody else is told to set off that way.
+  spec is_free_to_go = parade.ticks != 0 and not parade.is_home() and not parade.marshal.is_halting
+  spec is_easing = is_free_to_go and parade.latest_call().effort == :ease
+  spec is_stranded = is_easing and parade.arms_percent() >= 85 and parade.wagon().speed * 3.6 < 0.5
+  claim if is_stranded {
     result is some(said) and said.words().contains("Let go of Ease")
   }
 
-  // Slack ropes can't turn the wagon, so they're never told just to hold a turn.
-  claim if is_easing { result is not some(:call_now(_)) }
+  claim if result is some(:idle | :idle_against(_, _)) { is_stranded }
+
+  // Slack ropes can't turn the wagon, so a lesson in turning speaks of Ease just when that's held.
+  claim if result is some(:call_now(_)) { not is_easing }
+  claim if result is some(:call_instead_of_ease(_)) { is_easing }
 
   if parade.ticks == 0 { return :begin }
   if parade.is_home() { return :home }
   if parade.marshal.is_halting { return :halted }
+
+  // A wagon can come to rest touching a wall, and then its scrape lasts until it sets off.
   if parade.scrapes.ongoing(parade.ticks) is some(scrape) {
     block = town.blocks[scrape.block]
-    return :scraping(block.name, if block.side == :left { :right } else { :left })
+    away: Side = if block.side == :left { :right } else { :left }
+    if is_idle(parade) { return :idle_against(block.name, away) }
+    return :scraping(block.name, away)
   }
 
   if town.route == :mill and lesson_for(parade, town) is some(lesson) { return lesson }
+  if is_idle(parade) { return :idle }
   if news_of_arms(parade, town) is some(news) {
     return corner_ahead(parade.station, town) else news
   }
@@ -81,11 +102,21 @@ pub fn advise(parade: Parade, town: Town) -> Advice? {
   road_ahead(parade.station, town)
 }
 
-// On the first route, the old caller says when to call.
+// The gauge shows 0 km/h, and Ease has no more to give them.
+fn is_idle(parade: Parade) -> Bool {
+  parade.latest_call().effort == :ease
+    and parade.wagon().speed * 3.6 < 0.5
+    and parade.arms_percent() >= rested_percent
+}
+
+// On the first route, the old caller says when to call. Idle haulers won't finish a turn.
 fn lesson_for(parade: Parade, town: Town) -> Advice? {
-  side = old_caller.choose_side(parade, town)
-  if side != :straight { return :call_now(side) }
-  if parade.latest_call().side != :straight { :let_go } else { none }
+  (side, call) = (old_caller.choose_side(parade, town), parade.latest_call())
+  if side != :straight {
+    return if call.effort == :ease { :call_instead_of_ease(side) } else { :call_now(side) }
+  }
+
+  if call.side != :straight and not is_idle(parade) { :let_go } else { none }
 }
 
 // Only the first route warns that they're tiring.

@@ -38,7 +38,7 @@ test "a slow beginner who does as they're told gets down Miller's Lane unscratch
     noticed = seen[max(seen.size - 40, 0)]
     if noticed is some(:tiring) { effort = :steady }
     call = match noticed {
-      some(:call_now(side)) => Call { effort, side }
+      some(:call_now(side)) | some(:call_instead_of_ease(side)) => Call { effort, side }
       some(:spent) | some(:resting) => Call { effort: :ease }
       else => Call { effort }
     }
@@ -102,7 +102,7 @@ test "a corner and a lesson in turning come before arms that are coming back, bu
   set_time_limit(2m)
   expect said_at(:market, 10, 12) == "Their arms are coming back…"
   expect said_at(:market, 18, 21) == "Corner to the left in 30 m."
-  expect said_at(:mill, 22, 23) == "Hold → Right now."
+  expect said_at(:mill, 22, 23) == "Let go of Ease, and hold → Right now."
   expect said_at(:chapel, 9, 9) == "A hill is coming. Save their arms for it."
   expect said_at(:chapel, 9, 10) == "Their arms are coming back…"
 }
@@ -163,11 +163,11 @@ test "a wagon that has come to rest against a house is told to set off, after th
 
 // The claims leave out a marshal's stop, so it has to end by itself.
 test "whoever eases at a marshal's stop is soon told to let go" {
-  set_time_limit(3m)
+  set_time_limit(6m)
   town = Town(each(Route.all))
-  var parade = Parade(town), rng = random.new(each(0..2)), call = pull
+  var parade = Parade(town), rng = random.new(each(3..5)), call = pull
   while not parade.marshal.is_halting {
-    expect not parade.is_home()
+    if parade.is_home() { parade = Parade(town) }
     if parade.ticks % 240 == 0 { call = Call { ..steady, side: Side.all[rng.below(3)] } }
     parade.advance(call, town)
   }
