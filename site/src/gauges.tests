@@ -1,5 +1,5 @@
-import test_tabs { becomes_true, css, role, wait }
-import ./helpers { figures, hold, number_in, start_route }
+import test_tabs { BrowserTab, becomes_true, css, role, wait }
+import ./helpers { figures, hold, number_in, open_on_phone, pressed, start_route }
 
 with test_tabs
 
@@ -79,4 +79,41 @@ test "a scrape is counted, named, and marked on the small map beside the wagon" 
   expect number_in(tab, ".route-map .scrape", "cx").is_near(-9.5, 0.1)
   expect -7.0 < number_in(tab, ".route-map .wagon", "cx") < -4.5
   expect -34.0 < number_in(tab, ".route-map .wagon", "cy") < -24.0
+}
+
+fn is_muted(tab: BrowserTab) -> Bool {
+  tab.attribute(css("[aria-label=Mute]"), "aria-pressed") == "true"
+}
+
+fn tap_with(tab: BrowserTab, finger: Int, name: Str) {
+  tab.finger_down(role(:button, name), 20.0, 20.0, finger: finger)
+  tab.finger_up(finger: finger)
+}
+
+test "a second finger mutes and pauses while the first holds Pull" {
+  set_time_limit(2m)
+  tab = open_on_phone()
+  tab.tap("Miller's Lane")
+  wait(1s)
+  tab.finger_down(role(:button, "Pull"), 20.0, 20.0)
+  for should_be_muted in [true, false] {
+    tap_with(tab, 2, "Mute")
+    wait(1s)
+    expect is_muted(tab) == should_be_muted
+    expect pressed(tab) == ["Pull"] and figures(tab, "#near") == ["Pull"]
+  }
+
+  tap_with(tab, 2, "Pause")
+  wait(2s)
+  tab.finger_up()
+  wait(2s)
+  expect tab.is_visible("The parade is waiting") and figures(tab, "#time") == ["0:02"]
+  tab.tap("Carry on")
+  wait(1s)
+  tab.tap("Mute")
+  expect is_muted(tab)
+  tab.click("Mute")
+  expect not is_muted(tab)
+  tab.press_in("Mute", "enter")
+  expect is_muted(tab)
 }
