@@ -10,6 +10,7 @@ import ./replay_bar { ReplayBar }
 import ./results { Results }
 import ./rules/controls
 import ./stage { Stage }
+import ./taps { TapButton }
 import ./title { Title }
 
 const skip_seconds = 5
@@ -92,11 +93,15 @@ view PauseMenu() {
   >
     <h2>"The parade is waiting"</h2>
     <div class="stack">
-      <button class="primary" autofocus on.click={game.resume()}>"Carry on"</button>
-      <button disabled={game.recorded.end() == 0} on.click={game.watch()}>"Watch it back"</button>
-      <button on.click={game.start(game.town.route)}>"Start again"</button>
-      <button on.click={game.show_title()}>"Choose a route"</button>
-      <label>
+      <TapButton class="primary" autofocus on.press={game.resume()}>"Carry on"</TapButton>
+      <TapButton disabled={game.recorded.end() == 0} on.press={game.watch()}>
+        "Watch it back"
+      </TapButton>
+      <TapButton on.press={game.start(game.town.route)}>"Start again"</TapButton>
+      <TapButton on.press={game.show_title()}>"Choose a route"</TapButton>
+      <label
+        on.touchend={if taps.take_shared_tap(event.handle) { ghosts.show(not ghosts.are_shown) }}
+      >
         <input
           type="checkbox"
           role="switch"

@@ -16,7 +16,7 @@ header {
   padding: 0.4rem 0.5rem 0.6rem 0.9rem;
 }
 
-.buttons { display: flex }
+.buttons { display: flex; touch-action: none }
 .buttons :global(button) { color: var(--cream) }
 h1 { margin: 0; font-size: 1.2rem; color: var(--gold) }
 dl { grid-area: figures; display: flex; justify-content: space-between; gap: 0.8rem; margin: 0 0.4rem 0 0 }

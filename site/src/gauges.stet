@@ -7,6 +7,7 @@ import ./rules/parade { clock_time }
 import ./rules/rope { hauler_count }
 import ./rules/splits
 import ./sound { SoundButton }
+import ./taps { TapButton }
 
 pub view Gauges() {
   <Progress/>
@@ -36,15 +37,15 @@ view Progress() {
 view Buttons() {
   <div class="buttons">
     <SoundButton/>
-    <button
+    <TapButton
       class="ghost icon"
       aria-label="Pause"
       data-tip="Pause"
       data-tip-keys="Esc"
-      on.click={game.pause()}
+      on.press={game.pause()}
     >
       <Icon name={icons.pause}/>
-    </button>
+    </TapButton>
   </div>
 }
 

@@ -106,6 +106,10 @@ test "a second finger mutes and pauses while the first holds Pull" {
 
   tap_with(tab, 2, "Pause")
   wait(2s)
+  expect tab.is_checked("Show the ghost")
+  tab.finger_down(css("dialog label"), 20.0, 20.0, finger: 2)
+  tab.finger_up(finger: 2)
+  expect not tab.is_checked("Show the ghost")
   tab.finger_up()
   wait(2s)
   expect tab.is_visible("The parade is waiting") and figures(tab, "#time") == ["0:02"]
@@ -192,7 +196,12 @@ test "each tap on a parade's buttons counts once, whatever other fingers do befo
 
     // A finger that slides off its button presses nothing.
     if rng.below(5) == 0 {
-      tab.finger_move(role(:button, name), 20.0, 120.0, finger: 4)
+      tab.finger_move(
+        role(:button, name),
+        20.0,
+        if taps.is_paused { -80.0 } else { 120.0 },
+        finger: 4,
+      )
     } else {
       taps = next
     }

@@ -5,31 +5,32 @@ import ./picture/colors
 import ./rules/parade { clock_time }
 import ./rules/replay { Replay, fast_speed }
 import ./rules/wagon { ticks_per_second }
+import ./taps { TapButton }
 
 pub view ReplayBar(watched: Replay) {
   <section class="replay" aria-label="Replay">
     <Timeline tick={watched.moment.ticks}/>
     <div class="row">
-      <button
+      <TapButton
         class="icon play"
         aria-label={if watched.is_playing { "Pause" } else { "Play" }}
         autofocus
-        on.click={game.play_or_pause()}
+        on.press={game.play_or_pause()}
       >
         <Icon name={if watched.is_playing { icons.pause } else { icons.play }}/>
-      </button>
-      <button class="speed" aria-pressed={watched.is_fast} on.click={game.switch_speed()}>
+      </TapButton>
+      <TapButton class="speed" aria-pressed={watched.is_fast} on.press={game.switch_speed()}>
         "{fast_speed}×"
-      </button>
+      </TapButton>
       <small>"← → move five seconds"</small>
-      <button
+      <TapButton
         class="primary end take"
         disabled={not watched.can_take_ropes()}
-        on.click={game.take_ropes()}
+        on.press={game.take_ropes()}
       >
         "Take the ropes"
-      </button>
-      <button class="leave" on.click={game.stop_watching()}>"Leave"</button>
+      </TapButton>
+      <TapButton class="leave" on.press={game.stop_watching()}>"Leave"</TapButton>
     </div>
   </section>
 }

@@ -5,6 +5,7 @@ import storage
 import ./game
 import ./rules/calls { Call }
 import ./rules/cues { Cue, Pulse }
+import ./taps { TapButton }
 
 // Pitches are in semitones above the D by middle C.
 const tune = [
@@ -25,15 +26,15 @@ pub fn wake() {
 }
 
 pub view SoundButton() {
-  <button
+  <TapButton
     class="ghost icon"
     aria-label="Mute"
     data-tip="Mute"
     aria-pressed={@muted.value}
-    on.click={@muted.set(not @muted.value)}
+    on.press={@muted.set(not @muted.value)}
   >
     <Icon name={if @muted.value { icons.volume_x } else { icons.volume_2 }}/>
-  </button>
+  </TapButton>
 }
 
 task accompany {
