@@ -1,6 +1,6 @@
 // Maps of the route, with north at the top. Their units are meters.
 import ./game
-import ./rules/report { Entry, Report, pin_size }
+import ./rules/report { Entry, Report, dot_radius, halt_size, pin_radius }
 import ./rules/street { stretches }
 import ./rules/town { Town }
 import ./rules/vector { Vector }
@@ -76,11 +76,17 @@ pub view ScrapeMap(town: Town, report: Report) {
     <Sign place={town.street.point_at(town.street.finish + 22.0, 0.0)} words="Home"/>
     <polyline class="track" points={points_of(report.trail)}/>
     for index, halt in report.halts key index {
-      <rect class="halt" x={halt.x - 2.5} y={halt.y - 2.5} width="5" height="5"/>
+      <rect
+        class="halt"
+        x={halt.x - halt_size / 2.0}
+        y={halt.y - halt_size / 2.0}
+        width={halt_size}
+        height={halt_size}
+      />
     }
     for entry in report.entries {
       <polyline class="leader" points={points_of([entry.place, entry.pin])}/>
-      <circle class="scrape" cx={entry.place.x} cy={entry.place.y} r="2.2"/>
+      <circle class="scrape" cx={entry.place.x} cy={entry.place.y} r={dot_radius}/>
     }
     for entry in report.entries { <Pin entry={entry}/> }
   </svg>
@@ -100,7 +106,7 @@ view Pin(entry: Entry) {
     on.keydown.enter.prevent={game.watch_scrape(entry.number)}
     on.keydown.space.prevent={game.watch_scrape(entry.number)}
   >
-    <circle cx={entry.pin.x} cy={entry.pin.y} r={pin_size * 0.47}/>
+    <circle cx={entry.pin.x} cy={entry.pin.y} r={pin_radius}/>
     <text x={entry.pin.x} y={entry.pin.y}>{entry.number}</text>
   </g>
 }

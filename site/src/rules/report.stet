@@ -10,6 +10,11 @@ import ./wagon { ticks_per_second }
 // The width of a numbered pin on the map, in meters.
 pub const pin_size = 13.0
 
+// The marks as they're drawn, in meters. A scrape's is a dot, and a stop's is a square.
+pub const pin_radius = 6.1
+pub const dot_radius = 2.2
+pub const halt_size = 5.0
+
 pub table Ribbon | title: Str        | condition: Str {
   unscratched    | "Not a scratch"   | "Get home with no scrapes"
   punctual       | "Before the bell" | "Get home before the town bell rings"
@@ -49,7 +54,22 @@ pub fn Report.new(parade: Parade, town: Town, is_practice: Bool) -> Report {
       and identical(result.entries[index].place, scrape.start)
   }
 
-  // So is every stop, and a ribbon is won just when an ordinary parade earned it.
+  // No pin covers a scrape's dot, a stop or another pin, and no pin's line runs under another. A
+  // square's corners are less than three quarters of its size from its middle.
+  claim every index, entry in result.entries {
+    (every other in result.entries { entry.pin.distance_to(other.place) > pin_radius + dot_radius })
+      and (every halt in result.halts {
+        entry.pin.distance_to(halt) > pin_radius + 0.75 * halt_size
+      })
+      and every earlier in 0..index {
+        other = result.entries[earlier]
+        entry.pin.distance_to(other.pin) > 2.0 * pin_radius
+          and entry.pin.distance_to_line(other.place, other.pin) > pin_radius
+          and other.pin.distance_to_line(entry.place, entry.pin) > pin_radius
+      }
+  }
+
+  // Every stop is there too, and a ribbon is won just when an ordinary parade earned it.
   claim identical(result.halts, parade.marshal.halts)
   claim result.route == town.route and result.seconds == parade.seconds()
   claim result.is_practice == is_practice

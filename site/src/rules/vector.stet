@@ -22,6 +22,19 @@ pub fn Vector.unit(self) -> Vector {
   if length == 0.0 { self } else { self / length }
 }
 
+// The distance to the nearest point of the line between two places.
+pub fn Vector.distance_to_line(self, start: Vector, end: Vector) -> F64 {
+  along = end - start
+  reach = along.dot(self - start)
+  if reach <= 0.0 { return @distance_to(start) }
+  @distance_to(start.mix(end, min(reach / along.dot(along), 1.0)))
+}
+
+expect Vector { x: 1.0, y: 3.0 }.distance_to_line(Vector {}, Vector { x: 4.0 }) == 3.0
+expect Vector { x: -4.0, y: 3.0 }.distance_to_line(Vector {}, Vector { x: 4.0 }) == 5.0
+expect Vector { x: 8.0, y: 3.0 }.distance_to_line(Vector {}, Vector { x: 4.0 }) == 5.0
+expect Vector { x: 4.0, y: 3.0 }.distance_to_line(Vector {}, Vector {}) == 5.0
+
 pub fn Vector.step_toward(self, goal: Vector, stride: F64) -> Vector {
   distance = @distance_to(goal)
   if distance <= stride { goal } else { @mix(goal, stride / distance) }
