@@ -23,6 +23,7 @@ text { text-anchor: middle; dominant-baseline: central }
 .block { fill: #d3b184; stroke: #8a6a48; stroke-width: 0.4 }
 .block.prop { fill: #7d9a6a }
 .track { stroke: #1f7a74; stroke-width: 1.8 }
+.scrape-map .scrape { stroke: #fdf6e2; stroke-width: 0.4 }
 .halt { fill: #23283a; stroke: #fdf6e2; stroke-width: 0.6 }
 .leader { stroke: #8f1f1a; stroke-width: 0.6 }
 .sign { font: italic 700 8px var(--font-heading); fill: #5d422c }

@@ -1,6 +1,7 @@
 // Maps of the route, with north at the top. Their units are meters.
 import ./game
-import ./rules/report { Entry, Report, dot_radius, halt_size, pin_radius }
+import ./rules/pins { dot_radius, halt_size, pin_radius }
+import ./rules/report { Entry, Report }
 import ./rules/street { stretches }
 import ./rules/town { Town }
 import ./rules/vector { Vector }
@@ -86,6 +87,8 @@ pub view ScrapeMap(town: Town, report: Report) {
     }
     for entry in report.entries {
       <polyline class="leader" points={points_of([entry.place, entry.pin])}/>
+    }
+    for entry in report.entries {
       <circle class="scrape" cx={entry.place.x} cy={entry.place.y} r={dot_radius}/>
     }
     for entry in report.entries { <Pin entry={entry}/> }

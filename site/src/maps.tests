@@ -10,12 +10,15 @@ fn disc_at(tab: BrowserTab, target: Str) -> Disc {
   Disc { center, radius: number_in(tab, target, "r") }
 }
 
-fn line_at(tab: BrowserTab, target: Str) -> List<Vector> {
-  ends = (tab.attribute(css(target), "points") else "").split(' ').list().map(pair => {
+fn points_in(tab: BrowserTab, target: Str) -> List<Vector> {
+  (tab.attribute(css(target), "points") else "").split(' ').list().map(pair => {
     (x, y) = pair.cut(',')
     Vector { x: x.to_float() else panic("no x"), y: y?.to_float() else panic("no y") }
   })
+}
 
+fn line_at(tab: BrowserTab, target: Str) -> List<Vector> {
+  ends = points_in(tab, target)
   List.filled_by(201, step => ends[0].mix(ends[1], F64(step) / 200.0))
 }
 
@@ -30,6 +33,8 @@ test "no pin hides any of nine scrapes on Chapel Hill, a stop, or the line of an
   tab.resize(1000, 720)
   expect figures(tab, ".ribbons strong") == ["9 scrapes", "3:50 of 2:30", "2 stops"]
   pins = List.filled_by(9, index => disc_at(tab, "[aria-label='Watch scrape {index + 1}'] circle"))
+  track = points_in(tab, ".scrape-map .track")
+  var earlier_lines = List<Vector>()
   for index, pin in pins {
     dot = disc_at(tab, ".scrape-map circle:nth-of-type({index + 1}).scrape")
     expect pins.count(other => other.center.distance_to(dot.center) < other.radius + dot.radius)
@@ -40,6 +45,11 @@ test "no pin hides any of nine scrapes on Chapel Hill, a stop, or the line of an
     line = line_at(tab, ".scrape-map polyline:nth-of-type({index + 3}).leader")
     expect line[0].distance_to(dot.center) < 0.1 and line[200].distance_to(pin.center) < 0.1
     expect pins.count(other => line.any(at => at.distance_to(other.center) < other.radius)) == 1
+
+    // It touches no other line, and so passes over no other dot, and its pin is off the track.
+    expect earlier_lines.all(point => line.all(at => at.distance_to(point) > 2.2))
+    expect track.all(point => point.distance_to(pin.center) > pin.radius + 2.0)
+    earlier_lines.extend(line)
   }
 
   for stop in tab.bounding_boxes(css(".scrape-map .halt")) {

@@ -1,19 +1,12 @@
 // How a parade went.
 import json { Json }
 import ./parade { Parade }
+import ./pins { Dot, dot_radius, halt_size, pin_radius, place_pins }
 import ./routes { Route }
 import ./scrapes { Scrape }
 import ./town { Town }
 import ./vector { Vector }
 import ./wagon { ticks_per_second }
-
-// The width of a numbered pin on the map, in meters.
-pub const pin_size = 13.0
-
-// The marks as they're drawn, in meters. A scrape's is a dot, and a stop's is a square.
-pub const pin_radius = 6.1
-pub const dot_radius = 2.2
-pub const halt_size = 5.0
 
 pub table Ribbon | title: Str        | condition: Str {
   unscratched    | "Not a scratch"   | "Get home with no scrapes"
@@ -81,9 +74,9 @@ pub fn Report.new(parade: Parade, town: Town, is_practice: Bool) -> Report {
         == (not is_practice and crossed < town.route.bell_seconds * ticks_per_second)
   }
 
-  var entries = List<Entry>()
-  for scrape in parade.scrapes.all { entries.push(entry_for(scrape, entries, town)) }
-
+  all = parade.scrapes.all
+  placed = place_pins(all.map(scrape => dot_for(scrape, town)), parade.marshal.halts, town)
+  entries = List.filled_by(all.size, index => entry_for(all[index], index + 1, placed[index], town))
   Report {
     route: town.route,
     seconds: parade.seconds(),
@@ -94,29 +87,20 @@ pub fn Report.new(parade: Parade, town: Town, is_practice: Bool) -> Report {
   }
 }
 
-fn entry_for(scrape: Scrape, earlier: [Entry], town: Town) -> Entry {
+fn dot_for(scrape: Scrape, town: Town) -> Dot {
+  Dot { place: scrape.start, away: -town.blocks[scrape.block].outline.outward(0) }
+}
+
+fn entry_for(scrape: Scrape, number: Int, pin: Vector, town: Town) -> Entry {
   block = town.blocks[scrape.block]
   Entry {
-    number: earlier.size + 1,
+    number,
     place: scrape.start,
-    pin: free_place(scrape.start, -block.outline.outward(0), earlier),
+    pin,
     seconds: scrape.first_tick / ticks_per_second,
     street: town.legs[block.leg].name,
     what: block.name,
     speed: scrape.speed,
-  }
-}
-
-// A pin goes behind the houses, in the nearest place where it covers no other.
-fn free_place(place: Vector, away: Vector, earlier: [Entry]) -> Vector {
-  var distance = pin_size * 1.2
-  loop {
-    for swing in [0.0, -0.5, 0.5, -1.0, 1.0] {
-      pin = place + Vector.at_angle(away.angle() + swing) * distance
-      if not earlier.any(entry => entry.pin.distance_to(pin) < pin_size) { return pin }
-    }
-
-    distance += pin_size / 2.0
   }
 }
 

@@ -31,6 +31,6 @@ test "a wagon that's dragged along the left wall has a pin for each house, and n
     expect entry.street == "Miller's Lane"
       and entry.place.x.is_near(-10.0, 0.1)
       and entry.pin.x < -15.0
-    expect report.entries.count(other => other.pin.distance_to(entry.pin) < pin_size) == 1
+    expect report.entries.count(other => other.pin.distance_to(entry.pin) < 13.0) == 1
   }
 }
