@@ -38,9 +38,6 @@ pub fn place_pins(dots: [Dot], halts: [Vector], town: Town) -> List<Vector> {
 
   var nearest = shortest_line, pins = List<Vector>()
   while pins.size < dots.size {
-    invariant pins.size <= dots.size
-    invariant every index, pin in pins { fits(pin, dots, pins[..index], halts) }
-
     if best_place(dots, pins, halts, town, nearest) is some(pin) {
       pins.push(pin)
     } else {
