@@ -1,5 +1,5 @@
 import test_tabs { BrowserTab, TestColor, css, role, wait }
-import ./helpers { hold, open_game, open_on_phone, pressed, start_route }
+import ./helpers { figures, hold, open_game, open_on_phone, pressed, start_route }
 
 with test_tabs
 
@@ -144,4 +144,25 @@ test "the browser's own shortcuts aren't calls, and Command lets go of any that 
 test "clicking about at random breaks nothing" {
   set_time_limit(5m)
   open_game(500, 320).run_random_steps(25)
+}
+
+test "the later of two opposite keys counts, and the earlier comes back when it's let go" {
+  set_time_limit(2m)
+  tab = start_route("Miller's Lane")
+  tab.key_down("up")
+  wait(1s)
+  hold(tab, "down", 1s)
+  expect figures(tab, "#near") == ["Ease"]
+  wait(1s)
+  expect figures(tab, "#near, #far") == ["Pull", "Ease"]
+}
+
+test "a key that's held all through a pause counts again once it repeats" {
+  tab = start_route("Miller's Lane")
+  tab.key_down("up")
+  tab.press("escape")
+  tab.press("escape")
+  expect pressed(tab) == []
+  tab.key_repeat("up")
+  expect pressed(tab) == ["Pull"]
 }

@@ -1,4 +1,4 @@
-import test_tabs { BrowserTab, css, role, wait }
+import test_tabs { BrowserTab, TestColor, css, role, wait }
 import ./helpers {
   bands, change_keys, figures, finish, hold, open_game, pressed, set_off_unguided, start_route,
   take_ropes_at, watch_from_pause,
@@ -141,4 +141,41 @@ test "a button that was still held when the results came up isn't held in practi
   tab.click("Watch it back")
   take_ropes_at(tab, 20)
   expect pressed(tab) == []
+}
+
+test "a parade that's paused and watched beyond the line still comes to its results" {
+  set_time_limit(5m)
+  tab = open_game()
+  set_off_unguided(tab, 1s)
+  wait(123s)
+  expect tab.texts(role(:status)) == ["Harvest home!"]
+  tab.press("escape")
+  wait(3s)
+  expect tab.is_visible("The parade is waiting")
+  tab.click("Watch it back")
+  wait(3s)
+  tab.press("escape")
+  tab.click("Carry on")
+  wait(2s)
+  expect figures(tab, ".ribbons strong") == ["4 scrapes", "2:03 of 1:25", "2 stops"]
+}
+
+// The colors along a line across the picture, where the title leaves it clear.
+fn picture_behind_title(tab: BrowserTab) -> List<TestColor> {
+  List.filled_by(30, column => tab.color_at(css("canvas"), F64(490 + column * 10), 300.0))
+}
+
+test "reduced motion stills the picture behind the title, but not a parade" {
+  set_time_limit(2m)
+  is_reduced = each(true, false)
+  tab = open_game()
+  tab.set_reduced_motion(is_reduced)
+  wait(1s)
+  before = picture_behind_title(tab)
+  wait(10s)
+  expect (picture_behind_title(tab) == before) == is_reduced
+  tab.click("Miller's Lane")
+  wait(1s)
+  hold(tab, "up", 5s)
+  expect figures(tab, "#time, #arms, #speed") == ["0:05", "88%", "9 km/h"]
 }

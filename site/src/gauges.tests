@@ -58,6 +58,33 @@ test "pulling wears their arms out, and easing rests them" {
   expect tab.texts(role(:status)) == ["Let go of Ease to set off."]
 }
 
+test "the arms' bar goes from green to gold below 70%, and to red below 30%" {
+  set_time_limit(2m)
+  tab = start_route("The Market Round")
+  wait(1s)
+  tab.key_down("up")
+  for (waited, time, arms, bar) in [
+    (9s, "0:09", "71%", ".arms:not(.tiring, .spent)"),
+    (1s, "0:10", "67%", ".arms.tiring:not(.spent)"),
+    (8s, "0:18", "33%", ".arms.tiring:not(.spent)"),
+    (1s, "0:19", "29%", ".arms.spent"),
+  ] {
+    wait(waited)
+    expect figures(tab, "#time, #arms") == [time, arms] and tab.count(css(bar)) == 1
+  }
+}
+
+test "a turn that isn't needed is to be let go, and then nothing is said" {
+  set_time_limit(2m)
+  tab = start_route("Miller's Lane")
+  wait(1s)
+  hold(tab, "left", 1s)
+  expect figures(tab, "#time, .advice p")
+    == ["0:01", "Let go. The far haulers will finish the turn."]
+  wait(0.5s)
+  expect figures(tab, "#time, .advice p") == ["0:01"]
+}
+
 test "muting is remembered, and the keys still work after a click on it" {
   set_time_limit(2m)
   tab = start_route("Miller's Lane")

@@ -164,3 +164,15 @@ test "a blast that a pause cuts off isn't carried into another parade" {
   wait(4s)
   expect figures(tab, "#blasts") == ["3"]
 }
+
+test "the mouse's right button gives no call and no blast" {
+  set_time_limit(2m)
+  tab = start_route("Miller's Lane")
+  tab.right_click("Pull")
+  wait(1s)
+  expect figures(tab, "#time") == ["0:00"] and tab.is_visible("Hold ↑ Pull to set off.")
+  tab.key_down("up")
+  wait(1s)
+  tab.right_click("Trumpet")
+  expect blasts_soon(tab) == "3"
+}

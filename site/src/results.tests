@@ -356,3 +356,35 @@ test "no press that begins before the results have been up for a second leaves t
     expect tab.is_visible("Haul again")
   }
 }
+
+test "the scrapes sort by speed, and a row that has moved still opens its own scrape" {
+  set_time_limit(5m)
+  tab = open_game()
+  set_off_unguided(tab, 1s)
+  wait(2m)
+  finish(tab)
+  tab.resize(1000, 720)
+  expect tab.is_visible("Miller's Lane. The carpenter will eat well this winter.")
+  tab.click(css("th button", showing: "km/h"))
+  expect figures(tab, ".scrapes td:nth-child(1)") == ["2", "4", "1", "3"]
+  expect figures(tab, ".scrapes td:nth-child(4)") == ["2.4", "7.4", "8.8", "10.5"]
+  tab.click(css(".scrapes tr[aria-rowindex='2'] button"))
+  expect figures(tab, "#time, .mode") == ["0:41", "Replay"]
+}
+
+test "the last route leads on to no other, and its ghost is its own" {
+  set_time_limit(8m)
+  tab = open_game(400, 400)
+  tab.click("Chapel Hill")
+  wait(1s)
+  hold(tab, "up", 1s)
+  wait(228s)
+  finish(tab)
+  expect tab.is_visible("Chapel Hill. The streets are a little wider than they were.")
+  expect figures(tab, "footer button") == ["Haul again", "Watch it back", "Choose a route"]
+  for (route, ghosts_on_map) in [("Chapel Hill", 1), ("The Market Round", 0)] {
+    tab.reload()
+    tab.click(route)
+    expect tab.count(css(".route-map .rival")) == ghosts_on_map
+  }
+}

@@ -10,6 +10,8 @@ test "the hill and each corner are announced in turn" {
   town = Town(:chapel)
   expect words_at(25.0, town) == ""
   expect words_at(40.0, town) == "A hill is coming. Save their arms for it."
+  expect words_at(62.5, town) == "A hill is coming. Save their arms for it."
+  expect words_at(63.0, town) == "Corner to the right in 50 m."
   expect words_at(90.0, town) == "Corner to the right in 30 m."
   expect words_at(120.0, town) == "Uphill! This needs a good pull."
   expect words_at(195.0, town) == "Corner to the left in 10 m."

@@ -33,6 +33,13 @@ fn ghost_of(ticks: Int, take entries: List<Int>) -> Ghost {
   Ghost { ticks, entries, track: List.filled((ticks + 19) / 10, Pose { x: 0, y: 0, heading: 0 }) }
 }
 
+test "a ghost is saved under the names that players' browsers already have" {
+  pose = `{"x":0,"y":0,"heading":0}`
+  saved = `{"ticks":9,"entries":[3,6],"track":[` + pose + "," + pose + "]}"
+  expect json.decode<Ghost>(saved) == ghost_of(9, [3, 6])
+  expect json.encode(ghost_of(9, [3, 6])) == saved
+}
+
 test "only a faster parade takes the place of a ghost that fits, if only by a tick" {
   var kept: Ghost? = none
   keep_faster(edit kept, ghost_of(100, [10, 20]), :mill)
