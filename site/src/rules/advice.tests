@@ -1,6 +1,6 @@
 import random
 import ./calls { Call, Effort }
-import ./helpers { pull, steady }
+import ./helpers { ease, pull, steady }
 import ./routes { Route }
 
 fn words_at(station: F64, town: Town) -> Text { road_ahead(station, town)?.words() else "" }
@@ -56,7 +56,7 @@ fn said_when_spent(route: Route) -> List<Text> {
   town = Town(route)
   var parade = Parade(town), said = List<Text>()
   while parade.ticks < 60 * 60 {
-    parade.advance(Call { effort: :pull }, town)
+    parade.advance(pull, town)
     words = advise(parade, town)?.words() else ""
     if parade.arms_percent() < spent_percent and not said.has(words) { said.push(words) }
   }
@@ -83,39 +83,36 @@ test "the lesson in turning comes before spent arms too, but the hill doesn't" {
   expect said_when_spent(:chapel).last() == "Their arms are spent. Hold ↓ Ease to rest them."
 }
 
-// What's said at some time, if Pull is held for a while and then Ease.
-fn said_at(route: Route, pulling_seconds: Int, seconds: Int) -> Text {
-  town = Town(route)
-  var parade = Parade(town)
-  for tick in 0..seconds * 60 {
-    parade.advance(Call { effort: if tick < pulling_seconds * 60 { :pull } else { :ease } }, town)
-  }
+// Gives a call until the clock reaches some second, and returns what's said then.
+fn said_after(edit parade: Parade, town: Town, call: Call, until: F64) -> Text {
+  while F64(parade.ticks) < until * 60.0 { parade.advance(call, town) }
 
   advise(parade, town)?.words() else ""
 }
 
 test "a corner comes before the news that they're tiring" {
   set_time_limit(2m)
-  expect said_at(:mill, 18, 13) == "They're tiring. Let go of Pull, and save some for the corners."
-  expect said_at(:mill, 18, 18) == "Corner to the right in 40 m."
+  town = Town(:mill)
+  var parade = Parade(town)
+  expect said_after(edit parade, town, pull, 13.0)
+    == "They're tiring. Let go of Pull, and save some for the corners."
+  expect said_after(edit parade, town, pull, 18.0) == "Corner to the right in 40 m."
+}
+
+fn said_on_easing(route: Route, from: F64, until: F64) -> Text {
+  town = Town(route)
+  var parade = Parade(town)
+  _ = said_after(edit parade, town, pull, from)
+  said_after(edit parade, town, ease, until)
 }
 
 test "a corner and a lesson in turning come before arms that are coming back, but a hill doesn't" {
   set_time_limit(2m)
-  expect said_at(:market, 10, 12) == "Their arms are coming back…"
-  expect said_at(:market, 18, 21) == "Corner to the left in 30 m."
-  expect said_at(:mill, 22, 23) == "Let go of Ease, and hold → Right now."
-  expect said_at(:chapel, 9, 9) == "A hill is coming. Save their arms for it."
-  expect said_at(:chapel, 9, 10) == "Their arms are coming back…"
-}
-
-const ease = Call { effort: :ease }
-
-// Gives a call until the clock reaches some second, and returns what's said then.
-fn said_after(edit parade: Parade, town: Town, call: Call, until: F64) -> Text {
-  while F64(parade.ticks) < until * 60.0 { parade.advance(call, town) }
-
-  advise(parade, town)?.words() else ""
+  expect said_on_easing(:market, 10.0, 12.0) == "Their arms are coming back…"
+  expect said_on_easing(:market, 18.0, 21.0) == "Corner to the left in 30 m."
+  expect said_on_easing(:mill, 22.0, 23.0) == "Let go of Ease, and hold → Right now."
+  expect said_on_easing(:chapel, 9.0, 9.0) == "A hill is coming. Save their arms for it."
+  expect said_on_easing(:chapel, 9.0, 10.0) == "Their arms are coming back…"
 }
 
 test "a lesson in turning says to let go of Ease" {
@@ -142,7 +139,7 @@ test "a rested crowd that has stopped is told to set off, before a corner" {
   expect said_after(edit parade, town, ease, 21.0) == "Corner to the left in 30 m."
   expect said_after(edit parade, town, ease, 48.0) == "Let go of Ease to set off."
   expect said_after(edit parade, town, steady, 49.0) == "Corner to the left in 10 m."
-  expect said_at(:mill, 3, 23) == "Let go of Ease to set off."
+  expect said_on_easing(:mill, 3.0, 23.0) == "Let go of Ease to set off."
 }
 
 test "the end of a turn doesn't hide the advice to set off" {

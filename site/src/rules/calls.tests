@@ -1,4 +1,5 @@
-const pull = Call { effort: :pull }
+import ./helpers { pull }
+
 const pull_left = Call { effort: :pull, side: :left }
 const everyone = [true; 4]
 

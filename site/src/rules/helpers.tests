@@ -1,6 +1,8 @@
 import ./calls { Call }
 import ./parade { Parade }
 import ./recording { Recording }
+import ./report { Report }
+import ./routes { Route }
 import ./town { Town }
 import ./vector { Vector }
 
@@ -26,6 +28,7 @@ pub fn bands_of(parade: Parade) -> Set<Text> {
 
 pub const pull = Call { effort: :pull }
 pub const steady = Call { effort: :steady }
+pub const ease = Call { effort: :ease }
 
 pub fn hold_call(edit recording: Recording, call: Call, ticks: Int) {
   for _ in 0..ticks { recording.advance(call) }
@@ -42,4 +45,9 @@ pub fn unguided(seconds: Int) -> Recording {
   hold_call(edit recording, pull, seconds * 60)
   drift_home(edit recording)
   recording
+}
+
+// The results of a parade with no scrapes.
+pub fn report_of(route: Route, seconds: Int, halts: Size) -> Report {
+  Report { route, seconds, entries: [], halts: List.filled(halts, Vector {}), trail: [] }
 }

@@ -1,11 +1,8 @@
 import ./calls { Effort, Side }
-import ./helpers { bands_of, is_indoors, steady, unguided }
+import ./helpers { bands_of, ease, is_indoors, pull, steady, unguided }
 import ./rope
 import ./routes { Route }
 import ./wagon
-
-const pull = Call { effort: :pull }
-const ease = Call { effort: :ease }
 
 fn Parade.hold(edit self, call: Call, seconds: Int, town: Town) {
   for _ in 0..seconds * wagon.ticks_per_second { @advance(call, town) }

@@ -1,9 +1,6 @@
+import ./helpers { report_of }
 import ./report { Entry }
 import ./vector { Vector }
-
-fn report_of(route: Route, seconds: Int, halts: Size) -> Report {
-  Report { route, seconds, entries: [], halts: List.filled(halts, Vector {}), trail: [] }
-}
 
 test "a route keeps its best time and every ribbon that's been won on it, and no other's" {
   route = each(Route.all)

@@ -1,20 +1,17 @@
 import ./calls { Call }
+import ./helpers { report_of }
 import ./old_caller
-
-fn report_of(seconds: Int, halts: Size) -> Report {
-  Report { route: :mill, seconds, entries: [], halts: List.filled(halts, Vector {}), trail: [] }
-}
 
 fn ribbons(report: Report) -> List<Ribbon> { Ribbon.all.filter(ribbon => report.has_won(ribbon)) }
 
 test "the bell on Miller's Lane rings as the clock turns to 1:25" {
-  expect ribbons(report_of(84, 0)) == [:unscratched, :punctual, :courteous]
-  expect ribbons(report_of(85, 0)) == [:unscratched, :courteous]
-  expect ribbons(report_of(84, 1)) == [:unscratched, :punctual]
+  expect ribbons(report_of(:mill, 84, 0)) == [:unscratched, :punctual, :courteous]
+  expect ribbons(report_of(:mill, 85, 0)) == [:unscratched, :courteous]
+  expect ribbons(report_of(:mill, 84, 1)) == [:unscratched, :punctual]
 }
 
 test "practice wins no ribbon" {
-  expect ribbons(Report { ..report_of(84, 0), is_practice: true }) == []
+  expect ribbons(Report { ..report_of(:mill, 84, 0), is_practice: true }) == []
 }
 
 test "a wagon that's dragged along the left wall has a pin for each house, and none is hidden" {

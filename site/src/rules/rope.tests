@@ -1,4 +1,4 @@
-const pull = Call { effort: :pull }
+import ./helpers { ease, pull }
 
 // A rope that runs east, and is taut apart from one span.
 fn rope_slack_at(slack: Int?, short_by: F64 = 0.2) -> Rope {
@@ -22,7 +22,7 @@ test "the pull builds up as the call travels, and dies away as slowly" {
   expect rope.haul() == Haul { along: 400_000 }
   rope.call_for_ticks(pull, 210)
   expect rope.haul() == Haul { along: 2_500_000 }
-  rope.call_for_ticks(Call { effort: :ease }, 100)
+  rope.call_for_ticks(ease, 100)
   expect rope.haul() == Haul { along: 1_500_000 }
 }
 
@@ -43,9 +43,9 @@ test "winded haulers are weak and pass a call at half speed, until they've reste
   var rope = rope_slack_at(none)
   rope.call_for_ticks(pull, 1_800)
   expect rope.haul() == Haul { along: 1_000_000 }
-  rope.call_for_ticks(Call { effort: :ease }, 100)
+  rope.call_for_ticks(ease, 100)
   expect rope.relay.reach(2) == 50
-  rope.call_for_ticks(Call { effort: :ease }, 900)
+  rope.call_for_ticks(ease, 900)
   expect rope.arms.all(left => left == arms.fresh)
 }
 

@@ -1,4 +1,5 @@
 import ./calls { Call, Side }
+import ./helpers { pull }
 import ./rope { Knot, gang_count, hauler_count, span_length }
 
 const parked = Wagon { center: Vector {}, forward: Vector { x: 1.0 } }
@@ -57,7 +58,6 @@ test "only the gangs on the wagon's side of a slack span tug it, forward or side
 }
 
 test "a rope tugs toward the side that it lies on, and never backward" {
-  pull = Call { effort: :pull }
   right = rope_toward(Vector { x: 1.0, y: 1.0 }.unit(), pull)
   left = rope_toward(Vector { x: 1.0, y: -1.0 }.unit(), pull, slack: 10)
 
