@@ -1,5 +1,7 @@
 import test_tabs { BrowserTab, TestColor, css, role, wait }
-import ./helpers { figures, hold, open_game, open_on_phone, pressed, start_route }
+import ./helpers {
+  expect_apart_on_screen, figures, hold, open_game, open_on_phone, pressed, start_route,
+}
 
 with test_tabs
 
@@ -125,10 +127,7 @@ test "on a phone, the routes and the controls all fit on the screen without over
   tab.click("Miller's Lane")
   boxes = tab.bounding_boxes(css("header, .route-map, .ropes, .advice p, .pad button"))
   expect boxes.size == 9
-  for index, box in boxes {
-    expect 0.0 <= box.x and box.x + box.width <= 390.0 and box.y + box.height <= 780.0
-    expect not boxes[..index].any(other => other.overlaps(box))
-  }
+  expect_apart_on_screen(boxes, 390.0, 780.0)
 }
 
 test "the browser's own shortcuts aren't calls, and Command lets go of any that are held" {

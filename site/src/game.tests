@@ -1,9 +1,9 @@
 import test_tabs { BrowserTab, TestColor, css, role, wait }
 import ./helpers {
-  bands, change_keys, figures, finish, hold, open_game, pressed, set_off_unguided, start_route,
-  take_ropes_at, watch_from_pause,
+  bands, figures, finish, hold, open_game, play_home, pressed, run_unguided, set_off_unguided,
+  start_route, take_ropes_at, watch_from_pause,
 }
-import ./rules/calls { Call }
+import ./rules/helpers as parades { unguided }
 import ./rules/parade { Parade, clock_time }
 
 with test_tabs
@@ -58,9 +58,7 @@ test "a pause holds the count, practice can be taken over in turn, and starting 
 test "practice that gives the same calls ends the same way, and says that it was practice" {
   set_time_limit(5m)
   tab = open_game()
-  set_off_unguided(tab, 1s)
-  wait(2m)
-  finish(tab)
+  run_unguided(tab, 1s)
   scrapes = figures(tab, ".scrapes td")
   expect tab.count(css(".caveat")) == 0
   tab.click("Watch it back")
@@ -79,30 +77,18 @@ test "practice that gives the same calls ends the same way, and says that it was
 // Takes the ropes at 0:20 of a second of Pull, and gives the old caller's calls from there.
 fn steer_home(tab: BrowserTab) -> Parade {
   lane = Town(:mill)
-  var parade = Parade(lane), keys = List<Text>()
-  for tick in 0..20 * 60 {
-    parade.advance(Call { effort: if tick < 60 { :pull } else { :steady } }, lane)
-  }
-
+  var parade = copy unguided(1, until: 20).parade
   tab.set_frame_rate(4)
   take_ropes_at(tab, 20)
   wait(3s)
-  while not parade.is_home() {
-    call = old_caller.next_call(parade, lane)
-    change_keys(tab, edit keys, call)
-    wait(0.5s)
-    for _ in 0..30 { parade.advance(call, lane) }
-  }
-
+  play_home(tab, edit parade, lane, now => old_caller.next_call(now, lane))
   parade
 }
 
 test "clean practice has a clean map of the whole way, but wins nothing and saves nothing" {
   set_time_limit(5m)
   tab = open_game()
-  set_off_unguided(tab, 1s)
-  wait(2m)
-  finish(tab)
+  run_unguided(tab, 1s)
   before = all_saved(tab)
   expect before.map(item => item.0) == ["ghost-mill", "records"]
   tab.click("Watch it back")

@@ -1,7 +1,8 @@
 import json
 import test_tabs { BrowserTab, TestColor, css, role, wait }
 import ./helpers {
-  figures, finish, hold, number_in, open_game, saved_ghost, set_off_unguided, watch_from_pause,
+  figures, finish, hold, number_in, open_game, run_unguided, saved_ghost, set_off_unguided,
+  watch_from_pause,
 }
 import ./rules/helpers as parades { unguided }
 
@@ -9,12 +10,6 @@ with test_tabs
 
 const old_record =
   `{"mill":{"seconds":75,"scrapes":0,"ribbons":["unscratched","punctual","courteous"]}}`
-
-fn run_unguided(tab: BrowserTab, pulling: Duration) {
-  set_off_unguided(tab, pulling)
-  wait(105s)
-  finish(tab)
-}
 
 fn open_with_ghost(saved: Str) -> BrowserTab {
   tab = open_game()

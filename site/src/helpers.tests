@@ -1,24 +1,22 @@
 import json
-import test_tabs { BrowserTab, becomes_true, css, open_blank_tab, role, wait }
+import test_tabs { BoundingBox, BrowserTab, becomes_true, css, open_blank_tab, role, wait }
 import ./rules/calls { Call }
 import ./rules/ghost { Ghost }
+import ./rules/parade { Parade }
+import ./rules/town { Town }
 
 // A small window and a low frame rate keep a test quick, and the parade runs just the same.
-pub fn open_game(width: Int = 800, height: Int = 500) -> BrowserTab {
+pub fn open_game(width: Int = 800, height: Int = 500, has_touch: Bool = false) -> BrowserTab {
   tab = open_blank_tab()
+  if has_touch { tab.add_touch_screen() }
   tab.resize(width, height)
   tab.set_frame_rate(5)
   tab.visit("/")
   tab
 }
 
-pub fn open_on_phone() -> BrowserTab {
-  tab = open_blank_tab()
-  tab.add_touch_screen()
-  tab.resize(390, 760)
-  tab.set_frame_rate(5)
-  tab.visit("/")
-  tab
+pub fn open_on_phone(width: Int = 390, height: Int = 760) -> BrowserTab {
+  open_game(width, height, has_touch: true)
 }
 
 pub fn start_route(title: Str) -> BrowserTab {
@@ -37,10 +35,24 @@ pub fn pressed(tab: BrowserTab) -> List<Text> {
   tab.texts(css("[aria-label=Calls] [aria-pressed=true]"))
 }
 
+// Returns in the frame in which the results come up.
+pub fn wait_for_results(tab: BrowserTab, within: Duration = 10s) {
+  expect becomes_true(within, () => tab.is_visible("Haul again"))
+}
+
 // The results take no press in their first second.
 pub fn finish(tab: BrowserTab) {
-  expect becomes_true(4m, () => tab.is_visible("Haul again"))
+  wait_for_results(tab, within: 4m)
   wait(1s)
+}
+
+pub fn expect_apart_on_screen(boxes: [BoundingBox], width: F64, height: F64) {
+  for index, box in boxes {
+    expect 0.0 <= box.x and box.x + box.width <= width
+    expect 0.0 <= box.y and box.y + box.height <= height
+    expect boxes[..index].first_where(other => other.overlaps(box)).map(other => (other, box))
+      == none
+  }
 }
 
 pub fn number_in(tab: BrowserTab, target: Str, name: Str) -> F64 {
@@ -88,12 +100,19 @@ pub fn bands(tab: BrowserTab) -> List<F64> {
   widths.map(width => (width * 250.0 / widths.sum()).round())
 }
 
-// Miller's Lane with some seconds of Pull and then no keys, in a window that's quick to paint.
-pub fn set_off_unguided(tab: BrowserTab, pulling: Duration) {
+// Some seconds of Pull and then no keys, in a window that's quick to paint.
+pub fn set_off_unguided(tab: BrowserTab, pulling: Duration, route: Str = "Miller's Lane") {
   tab.resize(400, 400)
-  tab.click("Miller's Lane")
+  tab.click(route)
   wait(1s)
   hold(tab, "up", pulling)
+}
+
+// Miller's Lane in that way, up to its results.
+pub fn run_unguided(tab: BrowserTab, pulling: Duration) {
+  set_off_unguided(tab, pulling)
+  wait(2m)
+  finish(tab)
 }
 
 fn keys_for(call: Call) -> List<Text> {
@@ -107,12 +126,34 @@ fn keys_for(call: Call) -> List<Text> {
 }
 
 // Lets go of some keys and holds others, so as to give a call.
-pub fn change_keys(tab: BrowserTab, edit held: List<Text>, call: Call) {
+fn change_keys(tab: BrowserTab, edit held: List<Text>, call: Call) {
   keys = keys_for(call)
   for key in held.filter(key => not keys.has(key)) { tab.key_up(key) }
   for key in keys.filter(key => not held.has(key)) { tab.key_down(key) }
 
   held = keys
+}
+
+// Gives the page a call every half second, and gives `parade` the same, until that's over the line.
+// The page has to be at the same moment, at four frames a second. With `blast_tick`, Space goes
+// down then, and stays down.
+pub fn play_home(
+  tab: BrowserTab,
+  edit parade: Parade,
+  town: Town,
+  choose_call: fn(Parade) -> Call,
+  blast_tick: Int? = none,
+) {
+  var held = List<Text>()
+  while not parade.is_home() {
+    call = choose_call(parade)
+    change_keys(tab, edit held, call)
+    if blast_tick == parade.ticks { tab.key_down("space") }
+    wait(0.5s)
+    for _ in 0..30 {
+      parade.advance(call, town, is_trumpeting: blast_tick == parade.ticks)
+    }
+  }
 }
 
 pub fn saved_ghost(tab: BrowserTab) -> Ghost? {

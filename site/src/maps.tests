@@ -1,5 +1,5 @@
 import test_tabs { BrowserTab, css, wait }
-import ./helpers { figures, finish, hold, number_in, open_game }
+import ./helpers { figures, finish, number_in, open_game, set_off_unguided }
 
 with test_tabs
 
@@ -24,10 +24,8 @@ fn line_at(tab: BrowserTab, target: Str) -> List<Vector> {
 
 test "no pin hides any of nine scrapes on Chapel Hill, a stop, or the line of another pin" {
   set_time_limit(8m)
-  tab = open_game(400, 400)
-  tab.click("Chapel Hill")
-  wait(1s)
-  hold(tab, "up", 1s)
+  tab = open_game()
+  set_off_unguided(tab, 1s, route: "Chapel Hill")
   wait(228s)
   finish(tab)
   tab.resize(1000, 720)

@@ -1,6 +1,7 @@
-import test_tabs { BrowserTab, css, open_blank_tab, role, wait }
+import test_tabs { BrowserTab, css, role, wait }
 import ./helpers {
-  figures, finish, hold, open_game, saved_ghost, set_off_unguided, start_route, watch_from_pause,
+  expect_apart_on_screen, figures, finish, hold, open_game, open_on_phone, run_unguided,
+  saved_ghost, set_off_unguided, start_route, watch_from_pause,
 }
 import ./rules/ghost { Ghost }
 import ./rules/helpers as parades { unguided }
@@ -27,9 +28,7 @@ fn short_replay(tab: BrowserTab) {
 test "a finished parade is watched to the line, and Escape returns to the same results" {
   set_time_limit(5m)
   tab = open_game()
-  set_off_unguided(tab, 1s)
-  wait(2m)
-  finish(tab)
+  run_unguided(tab, 1s)
   results = tab.screen()
   tab.click("Watch it back")
   expect figures(tab, ".mode, #time, #scrapes") == ["0:00", "0", "Replay"]
@@ -132,18 +131,11 @@ test "the timeline has each call's color, and is clicked or dragged, even as it 
 
 test "on a phone, a replay fits without overlapping, and a finger drags its timeline" {
   set_time_limit(2m)
-  tab = open_blank_tab()
-  tab.add_touch_screen()
-  tab.resize(320, 640)
-  tab.set_frame_rate(5)
-  tab.visit("/")
+  tab = open_on_phone(320, 640)
   short_replay(tab)
   boxes = tab.bounding_boxes(css("header, .route-map, .ropes, .advice p, .mode, .replay"))
   expect boxes.size == 6 and not tab.overflows_horizontally(css(".replay, .replay .row"))
-  for index, box in boxes {
-    expect 0.0 <= box.x and box.x + box.width <= 320.0 and box.y + box.height <= 640.0
-    expect not boxes[..index].any(other => other.overlaps(box))
-  }
+  expect_apart_on_screen(boxes, 320.0, 640.0)
 
   width = tab.bounding_box(slider).width
   tab.finger_down(slider, width * 9.5 / 12.0, 20.0)

@@ -1,10 +1,12 @@
 import json
 import test_tabs { BoundingBox, BrowserTab, becomes_true, css, role, wait }
 import ./helpers {
-  change_keys, expect_every_tip_by_keyboard, figures, finish, hold, number_in, open_game,
-  open_on_phone, saved_ghost, set_off_unguided, start_route, take_ropes_at,
+  expect_every_tip_by_keyboard, figures, finish, hold, number_in, open_game, open_on_phone,
+  play_home, run_unguided, saved_ghost, set_off_unguided, start_route, take_ropes_at,
+  wait_for_results,
 }
 import ./rules/calls { Call }
+import ./rules/helpers as parades { unguided }
 import ./rules/old_caller
 import ./rules/parade { Parade, clock_time }
 import ./rules/records { Best, Records }
@@ -15,20 +17,10 @@ with test_tabs
 
 const swerve = Call { effort: :pull, side: :left }
 
-// The same parade as the page runs for a second of Pull and then no keys, worked out with no page.
-fn unguided(town: Town) -> Parade {
-  var parade = Parade(town)
-  while not parade.is_home() {
-    parade.advance(Call { effort: if parade.ticks < 60 { :pull } else { :steady } }, town)
-  }
-
-  parade
-}
-
 test "an unguided parade ends with each of its scrapes on the map and in the list" {
   set_time_limit(5m)
   town = Town(:mill)
-  expected = unguided(town)
+  expected = unguided(1).parade
   scrapes = expected.scrapes.all
   tab = start_route("Miller's Lane")
   hold(tab, "up", 1s)
@@ -110,9 +102,7 @@ test "a long list says that it scrolls, and on a phone it's whole and comes befo
 test "a scrape's pin or row opens the replay ten seconds before it" {
   set_time_limit(5m)
   tab = open_game()
-  set_off_unguided(tab, 1s)
-  wait(2m)
-  finish(tab)
+  run_unguided(tab, 1s)
   tab.resize(390, 780)
   (pin, row) = ("Watch scrape 3", "Goose Street, the flour cart")
   for way in 0..6 {
@@ -149,19 +139,13 @@ test "a scrape's pin or row opens the replay ten seconds before it" {
 // `blast_tick`, Space goes down then, and stays down.
 fn swerve_home(tab: BrowserTab, blast_tick: Int? = none) -> Parade {
   town = Town(:mill)
-  var parade = Parade(town), held = List<Text>()
+  var parade = Parade(town)
   tab.set_frame_rate(4)
   tab.click("Miller's Lane")
   wait(1s)
-  while not parade.is_home() {
-    call = if parade.ticks < 70 * 60 { old_caller.next_call(parade, town) } else { swerve }
-    change_keys(tab, edit held, call)
-    if blast_tick == parade.ticks { tab.key_down("space") }
-    wait(0.5s)
-    for _ in 0..30 {
-      parade.advance(call, town, is_trumpeting: blast_tick == parade.ticks)
-    }
-  }
+  play_home(tab, edit parade, town, now => {
+    if now.ticks < 70 * 60 { old_caller.next_call(now, town) } else { swerve }
+  }, blast_tick: blast_tick)
 
   expect tab.texts(role(:status)) == ["Harvest home!"]
   expect parade.scrapes.all.is_empty() and parade.marshal.halts.is_empty()
@@ -211,15 +195,6 @@ test "a parade with a blast wins as any other does, and a Space that's still dow
   expect saved_ghost(tab)?.ticks == parade.finish_tick
   tab.press("space")
   expect figures(tab, "#time, #blasts") == ["0:00", "3"]
-}
-
-// Returns just as the results come up, so long as every wait has been in tenths of a second.
-fn wait_for_results(tab: BrowserTab) {
-  for _ in 0..100 {
-    if not tab.is_visible("Haul again") { wait(0.1s) }
-  }
-
-  expect tab.is_visible("Haul again")
 }
 
 fn middle_of(box: BoundingBox) -> (F64, F64) { (box.x + box.width / 2.0, box.y + box.height / 2.0) }
@@ -360,9 +335,7 @@ test "no press that begins before the results have been up for a second leaves t
 test "the scrapes sort by speed, and a row that has moved still opens its own scrape" {
   set_time_limit(5m)
   tab = open_game()
-  set_off_unguided(tab, 1s)
-  wait(2m)
-  finish(tab)
+  run_unguided(tab, 1s)
   tab.resize(1000, 720)
   expect tab.is_visible("Miller's Lane. The carpenter will eat well this winter.")
   tab.click(css("th button", showing: "km/h"))
@@ -374,10 +347,8 @@ test "the scrapes sort by speed, and a row that has moved still opens its own sc
 
 test "the last route leads on to no other, and its ghost is its own" {
   set_time_limit(8m)
-  tab = open_game(400, 400)
-  tab.click("Chapel Hill")
-  wait(1s)
-  hold(tab, "up", 1s)
+  tab = open_game()
+  set_off_unguided(tab, 1s, route: "Chapel Hill")
   wait(228s)
   finish(tab)
   expect tab.is_visible("Chapel Hill. The streets are a little wider than they were.")

@@ -1,8 +1,9 @@
-import test_tabs { BoundingBox, BrowserTab, css, wait }
-import ./helpers { figures, hold, open_on_phone, take_ropes_at, watch_from_pause }
+import test_tabs { BrowserTab, css, wait }
+import ./helpers {
+  expect_apart_on_screen, figures, hold, open_on_phone, take_ropes_at, watch_from_pause,
+}
 import ./picture/camera { Point, Spot }
-import ./rules/calls { Call }
-import ./rules/parade { Parade }
+import ./rules/helpers as parades { unguided }
 import ./rules/town { Town }
 import ./rules/vector { Vector }
 import ./rules/wagon
@@ -36,25 +37,16 @@ fn expect_uncovered(tab: BrowserTab, spots: [Spot]) {
   }
 }
 
-fn expect_apart_on(screen: Screen, boxes: [BoundingBox]) {
-  for index, box in boxes {
-    expect 0.0 <= box.x and box.x + box.width <= screen.width
-    expect 0.0 <= box.y and box.y + box.height <= screen.height
-    expect boxes[..index].first_where(other => other.overlaps(box)).map(other => (other, box))
-      == none
-  }
-}
-
 // A parade has seven buttons, and a replay has four and its timeline.
 fn expect_all_in_reach(tab: BrowserTab, screen: Screen) {
   controls = tab.bounding_boxes(css("button, input"))
   expect controls.size == if tab.is_visible("Timeline") { 5 } else { 7 }
   expect controls.all(box => box.width >= thumb and box.height >= thumb)
-  expect_apart_on(screen, controls)
+  expect_apart_on_screen(controls, screen.width, screen.height)
   expect figures(tab, "h1, dd, .ropes b").size == 9 and tab.is_visible(css(".route-map"))
   parts =
     "header, .route-map, .ropes, .advice p, .notices p, .pad button, .replay :is(button, input)"
-  expect_apart_on(screen, tab.bounding_boxes(css(parts)))
+  expect_apart_on_screen(tab.bounding_boxes(css(parts)), screen.width, screen.height)
   expect not tab.overflows_horizontally(css("header, .ropes, .advice p, button"))
 }
 
@@ -66,11 +58,7 @@ fn turn_to(tab: BrowserTab, width: Int, height: Int) -> Screen {
 // The page is at that second of Miller's Lane, after one second of Pull.
 fn expect_wagon_seen_at(tab: BrowserTab, seconds: Int) {
   town = Town(:mill)
-  var parade = Parade(town)
-  for tick in 0..seconds * 60 {
-    parade.advance(Call { effort: if tick < 60 { :pull } else { :steady } }, town)
-  }
-
+  parade = unguided(1, until: seconds).parade
   expect figures(tab, "#time") == ["0:{seconds}"]
   half = town.leg_at(parade.station).width / 2.0
   offset = town.street.locate(parade.wagon().center, parade.station).1

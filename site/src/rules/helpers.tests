@@ -39,11 +39,16 @@ pub fn drift_home(edit recording: Recording) {
 }
 
 // Miller's Lane, with some seconds of Pull and then no keys. That gets home in 2:03 after one
-// second, and in 1:56 after ten.
-pub fn unguided(seconds: Int) -> Recording {
+// second, and in 1:56 after ten. With `until`, it stops short at that second.
+pub fn unguided(seconds: Int, until: Int? = none) -> Recording {
   var recording = Recording(Town(:mill))
   hold_call(edit recording, pull, seconds * 60)
-  drift_home(edit recording)
+  if until is some(last) {
+    hold_call(edit recording, steady, (last - seconds) * 60)
+  } else {
+    drift_home(edit recording)
+  }
+
   recording
 }
 
