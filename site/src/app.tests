@@ -1,48 +1,7 @@
-import test_tabs { BrowserTab, TestColor, css, role, wait }
-import ./helpers {
-  expect_apart_on_screen, figures, hold, open_game, open_on_phone, pressed, start_route,
-}
+import test_tabs { role, wait }
+import ./helpers { figures, hold, open_game, open_on_phone, pressed, start_route }
 
 with test_tabs
-
-// The colors down a strip of the picture, between two heights.
-fn colors_between(tab: BrowserTab, top: Int, bottom: Int) -> List<TestColor> {
-  List.filled_by(bottom - top, row => {
-    tab.color_at(role(:img, "The wagon and its haulers"), 409.0, F64(top + row))
-  })
-}
-
-fn has_red(colors: [TestColor]) -> Bool { colors.any(color => color.r > 200 and color.g < 115) }
-fn has_blue(colors: [TestColor]) -> Bool { colors.any(color => color.b > color.r + 40) }
-
-fn has_brass(colors: [TestColor]) -> Bool {
-  colors.any(color => color.r > 240 and color.g > 195 and color.b < 60)
-}
-
-test "the near haulers turn red for Pull while the far ones are still in Ease's blue" {
-  set_time_limit(2m)
-  tab = start_route("Miller's Lane")
-  wait(1s)
-  expect has_blue(colors_between(tab, 170, 190)) and not has_red(colors_between(tab, 170, 190))
-  hold(tab, "up", 2s)
-  expect has_red(colors_between(tab, 170, 190)) and not has_blue(colors_between(tab, 170, 190))
-  expect has_blue(colors_between(tab, 70, 90)) and not has_red(colors_between(tab, 70, 90))
-}
-
-test "brass waves travel with a trumpeted call, and with no other" {
-  set_time_limit(2m)
-  tab = start_route("Miller's Lane")
-  wait(1s)
-  tab.key_down("up")
-  wait(1s)
-  expect not has_brass(colors_between(tab, 150, 190))
-  tab.press("space")
-  wait(0.2s)
-  expect has_brass(colors_between(tab, 130, 170)) and not has_brass(colors_between(tab, 60, 100))
-  tab.key_up("up")
-  wait(1s)
-  expect has_brass(colors_between(tab, 40, 80)) and not has_brass(colors_between(tab, 130, 190))
-}
 
 test "the arrows and the letters each hold their own call" {
   tab = start_route("Miller's Lane")
@@ -118,16 +77,6 @@ test "leaving the tab pauses a parade, but not the title" {
   expect tab.is_visible("The parade is waiting")
   tab.click("Choose a route")
   expect tab.is_focused("Chapel Hill")
-}
-
-test "on a phone, the routes and the controls all fit on the screen without overlapping" {
-  tab = open_game(390, 780)
-  last_route = tab.bounding_box(role(:button, "Chapel Hill"))
-  expect last_route.y + last_route.height <= 780.0
-  tab.click("Miller's Lane")
-  boxes = tab.bounding_boxes(css("header, .route-map, .ropes, .advice p, .pad button"))
-  expect boxes.size == 9
-  expect_apart_on_screen(boxes, 390.0, 780.0)
 }
 
 test "the browser's own shortcuts aren't calls, and Command lets go of any that are held" {

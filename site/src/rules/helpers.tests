@@ -1,10 +1,12 @@
 import ./calls { Call }
+import ./old_caller
 import ./parade { Parade }
 import ./recording { Recording }
 import ./report { Report }
 import ./routes { Route }
 import ./town { Town }
 import ./vector { Vector }
+import ./wagon { ticks_per_second }
 
 // How far a place is inside a house or a stall, which is zero in the street.
 pub fn depth_indoors(place: Vector, town: Town) -> F64 {
@@ -55,4 +57,12 @@ pub fn unguided(seconds: Int, until: Int? = none) -> Recording {
 // The results of a parade with no scrapes.
 pub fn report_of(route: Route, seconds: Int, halts: Size) -> Report {
   Report { route, seconds, entries: [], halts: List.filled(halts, Vector {}), trail: [] }
+}
+
+// The old caller has five minutes to get there.
+pub fn drive_home(edit parade: Parade, town: Town) {
+  deadline = parade.ticks + 300 * ticks_per_second
+  while not parade.is_home() and parade.ticks < deadline {
+    parade.advance(old_caller.next_call(parade, town), town)
+  }
 }

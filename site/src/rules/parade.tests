@@ -1,5 +1,6 @@
 import ./calls { Effort, Side }
 import ./helpers { bands_of, ease, is_indoors, pull, steady, unguided }
+import ./old_caller
 import ./rope
 import ./routes { Route }
 import ./wagon
@@ -260,4 +261,30 @@ test "a trumpeted call waits behind a spoken one, which every hauler still acts 
   parade.hold(pull, 1, town)
   parade.blast(steady, 120, town)
   expect parade.blasts_left == 2 and bands_of(parade) == Set.of(["179 Steady, 1 Pull, 70 Ease"])
+}
+
+test "the corners can't be taken without calling, but the wagon still grinds home" {
+  set_time_limit(2m)
+  town = Town(:mill)
+  var parade = Parade(town)
+  while not parade.is_home() and parade.ticks < 200 * wagon.ticks_per_second {
+    parade.advance(Call { effort: :steady }, town)
+  }
+
+  expect parade.is_home() and parade.scrapes.all.size >= 2
+}
+
+// Steady gives 55% of the full tug, and rolling takes 11% and the hill 20%. Each meter a second
+// takes 12.5% more, so rested haulers settle at 3.5 m/s on the flat and 1.9 m/s uphill. They
+// have 88% of that after 16 seconds, which is before the ropes reach a corner.
+test "the same call gets far less speed on Chapel Hill than in the street below it" {
+  set_time_limit(2m)
+  town = Town(:chapel)
+  (station, settled) = each((20.0, 3.5), (135.0, 1.9))
+  var parade = Parade(town)
+  while parade.station < station { parade.advance(old_caller.next_call(parade, town), town) }
+  for _ in 0..10 * wagon.ticks_per_second { parade.advance(Call { effort: :ease }, town) }
+  for _ in 0..16 * wagon.ticks_per_second { parade.advance(Call { effort: :steady }, town) }
+
+  expect parade.wagon().speed.is_near(settled * 0.88, 0.1)
 }
