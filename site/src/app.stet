@@ -6,11 +6,11 @@ import ./gauges { Gauges }
 import ./ghosts
 import ./maps { RouteMap }
 import ./pad { Pad }
+import ./presses { TapButton, TapSwitch }
 import ./replay_bar { ReplayBar }
 import ./results { Results }
 import ./rules/controls
 import ./stage { Stage }
-import ./taps { TapButton }
 import ./title { Title }
 
 const skip_seconds = 5
@@ -69,27 +69,27 @@ fn hear_replay_key(event: KeyEvent) {
 }
 
 fn hear_parade_key(event: KeyEvent) {
+  if presses.drop_repeat(event) { return }
   if controls.control_for_key(event.code) is some(control) {
     event.prevent_default()
     game.press(:key(event.code), control)
   } else if event.code == "Space" {
     // Mute or Pause may have the focus, and Space mustn't press that too.
     event.prevent_default()
-    if not event.repeat { game.trumpet() }
-  } else if event.key == "Escape" and not event.repeat {
+    game.trumpet()
+  } else if event.key == "Escape" {
     event.prevent_default()
     game.pause()
   }
 }
 
-// The Escape that opened this may still be down, and its repeats mustn't close it.
+// A keydown never leaves a dialog, so the page's own handler doesn't hear this one's.
 view PauseMenu() {
   <dialog.Dialog
     class="pause"
     aria-label="Paused"
     on.close={game.resume()}
-    on.keydown.escape={if event.repeat { event.prevent_default() }}
-    on.keydown={pad.ignore_held_space(event)}
+    on.keydown={_ = presses.drop_repeat(event)}
   >
     <h2>"The parade is waiting"</h2>
     <div class="stack">
@@ -99,17 +99,7 @@ view PauseMenu() {
       </TapButton>
       <TapButton on.press={game.start(game.town.route)}>"Start again"</TapButton>
       <TapButton on.press={game.show_title()}>"Choose a route"</TapButton>
-      <label
-        on.touchend={if taps.take_shared_tap(event.handle) { ghosts.show(not ghosts.are_shown) }}
-      >
-        <input
-          type="checkbox"
-          role="switch"
-          checked={ghosts.are_shown}
-          on.change={ghosts.show(checked)}
-        />
-        "Show the ghost"
-      </label>
+      <TapSwitch is_on={ghosts.are_shown} on.flip={ghosts.show(value)}>"Show the ghost"</TapSwitch>
     </div>
   </dialog.Dialog>
 }

@@ -22,9 +22,6 @@ const closing_ticks = 2 * ticks_per_second
 // The count before a parade that's taken over goes on.
 const count_ticks = 3 * ticks_per_second
 
-// A press that begins sooner than this after the results come up was meant as a call.
-const settling_time = 1s
-
 pub type Phase = title | playing | paused | finished(Report)
 
 pub var phase = Phase.title
@@ -57,7 +54,6 @@ pub live count = @count_ticks_left.ceil_div(ticks_per_second)
 
 // The report waits here while the wagon rolls on.
 var report_at_line: Report? = none
-pub var are_results_settled = false
 
 live saved = storage.slot("records", Records {})
 pub live best_so_far = @saved.value
@@ -158,13 +154,6 @@ task pause_when_away {
   }
 }
 
-task settle_results {
-  run while @phase is :finished(_)
-
-  await sleep(settling_time)
-  @are_results_settled = true
-}
-
 task keep_time {
   run while @phase is :title | :playing or (@watched?.is_playing == true and not @is_timeline_held)
 
@@ -219,7 +208,6 @@ fn wind_up(finished: Recording) {
 
     @report_at_line = outcome
   } else if parade.finish_tick == parade.ticks - closing_ticks {
-    @are_results_settled = false
     @phase = :finished(@report_at_line.take() else panic("a parade that's home has been judged"))
   }
 }

@@ -2,12 +2,12 @@
 import icons { Icon }
 import ./game
 import ./picture/colors
+import ./presses { TapButton }
 import ./rules/advice
 import ./rules/parade { clock_time }
 import ./rules/rope { hauler_count }
 import ./rules/splits
 import ./sound { SoundButton }
-import ./taps { TapButton }
 
 pub view Gauges() {
   <Progress/>

@@ -25,12 +25,6 @@ view TrumpetButton() {
   </button>
 }
 
-// The Space of a blast may still be down when a menu comes up, and its repeats mustn't press the
-// button that gets the focus.
-pub fn ignore_held_space(event: KeyEvent) {
-  if event.code == "Space" and event.repeat { event.prevent_default() }
-}
-
 // The empty handler for moves makes the button follow a pointer that slides off it.
 view HoldButton(control: Control) {
   <button

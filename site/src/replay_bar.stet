@@ -2,10 +2,10 @@
 import icons { Icon }
 import ./game
 import ./picture/colors
+import ./presses { TapButton }
 import ./rules/parade { clock_time }
 import ./rules/replay { Replay, fast_speed }
 import ./rules/wagon { ticks_per_second }
-import ./taps { TapButton }
 
 pub view ReplayBar(watched: Replay) {
   <section class="replay" aria-label="Replay">

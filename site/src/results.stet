@@ -1,5 +1,4 @@
 // The screen at the end of a parade.
-import browser
 import fields
 import icons { Icon }
 import extra/data_table
@@ -7,6 +6,7 @@ import extra/zoomable { Zoomable }
 import ./game
 import ./ghosts
 import ./maps { ScrapeMap }
+import ./presses { SettlingSection }
 import ./rules/parade { clock_time }
 import ./rules/report { Entry, Report, Ribbon }
 import ./rules/splits
@@ -15,33 +15,7 @@ import ./rules/splits
 const rows_in_view = 6
 
 pub view Results(report: Report) {
-  // The pointers that are down, and went down once the results had settled.
-  var timely_pointers = Set<Int>()
-  var was_last_lift_timely = false
-
-  // These listeners hear a press before any control does. A click with no count is from a key or a
-  // screen reader, and any other comes just after its pointer lifts.
-  fn ignore_early_presses(results: HTMLElement) {
-    results.on_pointerdown(down => {
-      if game.are_results_settled { _ = @timely_pointers.add(down.pointer_id) }
-    }, capture: true)
-
-    results.on_pointerup(up => {
-      @was_last_lift_timely = @timely_pointers.swap_remove(up.pointer_id)
-    }, capture: true)
-
-    results.on_click(click => {
-      is_timely = if click.detail == 0 { game.are_results_settled } else { @was_last_lift_timely }
-      if not is_timely { swallow(click) }
-    }, capture: true)
-
-    results.on_keydown(key => {
-      is_timely = game.are_results_settled and not key.repeat
-      if key.key is "Enter" | " " and not is_timely { swallow(key) }
-    }, capture: true)
-  }
-
-  <section class="results" aria-label="How it went" on.mount={ignore_early_presses(element)}>
+  <SettlingSection class="results" aria-label="How it went">
     <figure>
       <Zoomable label="The map of every scrape">
         <ScrapeMap town={game.town} report={report}/>
@@ -69,12 +43,7 @@ pub view Results(report: Report) {
       if not report.entries.is_empty() { <ScrapeTable entries={report.entries}/> }
       <WhatNext report={report}/>
     </div>
-  </section>
-}
-
-fn swallow(event: Event) {
-  event.prevent_default()
-  event.stop_propagation()
+  </SettlingSection>
 }
 
 fn figure_for(report: Report, ribbon: Ribbon) -> Text {

@@ -3,9 +3,9 @@ import browser
 import icons { Icon }
 import storage
 import ./game
+import ./presses { TapButton }
 import ./rules/calls { Call }
 import ./rules/cues { Cue, Pulse }
-import ./taps { TapButton }
 
 // Pitches are in semitones above the D by middle C.
 const tune = [
