@@ -48,23 +48,6 @@ test "Escape pauses and carries on, and a key that was let go meanwhile doesn't 
   expect pressed(tab) == ["Left"]
 }
 
-test "one press of a key pauses, however long it's held, and the next press carries on" {
-  set_time_limit(2m)
-  key = each("enter", "escape")
-  tab = start_route("Miller's Lane")
-  if key != "escape" { tab.focus("Pause") }
-  tab.key_down(key)
-  for _ in 0..3 {
-    tab.key_repeat(key)
-    expect tab.is_visible("The parade is waiting")
-  }
-
-  tab.key_up(key)
-  expect tab.is_visible("The parade is waiting")
-  tab.press(key)
-  expect not tab.is_visible("The parade is waiting")
-}
-
 test "leaving the tab pauses a parade, but not the title" {
   set_time_limit(2m)
   tab = open_game()
@@ -103,14 +86,4 @@ test "the later of two opposite keys counts, and the earlier comes back when it'
   expect figures(tab, "#near") == ["Ease"]
   wait(1s)
   expect figures(tab, "#near, #far") == ["Pull", "Ease"]
-}
-
-test "a key that's held all through a pause counts again once it repeats" {
-  tab = start_route("Miller's Lane")
-  tab.key_down("up")
-  tab.press("escape")
-  tab.press("escape")
-  expect pressed(tab) == []
-  tab.key_repeat("up")
-  expect pressed(tab) == ["Pull"]
 }

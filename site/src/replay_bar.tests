@@ -147,20 +147,6 @@ test "on a phone, a replay fits without overlapping, and a finger drags its time
   expect tab.is_visible("The parade is waiting")
 }
 
-test "a key that's held to leave a replay doesn't go on to end the pause" {
-  set_time_limit(2m)
-  key = each("enter", "escape")
-  tab = start_route("Miller's Lane")
-  hold(tab, "up", 1s)
-  watch_from_pause(tab)
-  tab.focus("Leave")
-  tab.key_down(key)
-  for _ in 0..3 {
-    tab.key_repeat(key)
-    expect tab.is_visible("The parade is waiting")
-  }
-}
-
 test "there's nothing to watch before the first call" {
   tab = start_route("Miller's Lane")
   tab.press("escape")

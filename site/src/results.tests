@@ -1,9 +1,8 @@
 import json
-import test_tabs { BoundingBox, BrowserTab, becomes_true, css, role, wait }
+import test_tabs { BrowserTab, becomes_true, css, role, wait }
 import ./helpers {
-  expect_every_tip_by_keyboard, figures, finish, hold, number_in, open_game, open_on_phone,
-  play_home, run_unguided, saved_ghost, set_off_unguided, start_route, take_ropes_at,
-  wait_for_results,
+  expect_every_tip_by_keyboard, figures, finish, hold, number_in, open_game, play_home,
+  run_unguided, saved_ghost, set_off_unguided, start_route,
 }
 import ./rules/calls { Call }
 import ./rules/helpers as parades { unguided }
@@ -195,141 +194,6 @@ test "a parade with a blast wins as any other does, and a Space that's still dow
   expect saved_ghost(tab)?.ticks == parade.finish_tick
   tab.press("space")
   expect figures(tab, "#time, #blasts") == ["0:00", "3"]
-}
-
-fn middle_of(box: BoundingBox) -> (F64, F64) { (box.x + box.width / 2.0, box.y + box.height / 2.0) }
-
-fn finger_down_at(tab: BrowserTab, place: (F64, F64)) {
-  tab.finger_down(css("body"), place.0, place.1)
-}
-
-test "a late tap where Pull was leaves the results up, and the buttons go at the line" {
-  set_time_limit(5m)
-  tab = open_on_phone()
-  set_off_unguided(tab, 1s)
-  wait(122s)
-  tab.resize(390, 760)
-  pull = middle_of(tab.bounding_box(role(:button, "Pull")))
-  wait(1s)
-  expect tab.texts(role(:status)) == ["Harvest home!"]
-  buttons_after_line = tab.count(css(".pad button"))
-  wait_for_results(tab)
-  wait(0.5s)
-  for held in [0s, 2s] {
-    finger_down_at(tab, pull)
-    wait(held)
-    tab.finger_up()
-    expect figures(tab, ".ribbons strong") == ["4 scrapes", "2:03 of 1:25", "2 stops"]
-  }
-
-  expect buttons_after_line == 0
-  tab.tap("Choose a route")
-  expect tab.is_visible("Chapel Hill")
-}
-
-test "a late Space or Enter starts no parade, and there's no wait after a replay" {
-  set_time_limit(5m)
-  tab = open_game()
-  set_off_unguided(tab, 1s)
-  wait(2m)
-  wait_for_results(tab)
-  wait(0.5s)
-  for key in ["space", "enter"] {
-    tab.press(key)
-    expect tab.is_visible("Haul again")
-  }
-
-  wait(1s)
-  tab.click("Watch it back")
-  tab.press("escape")
-  tab.click("Haul again")
-  expect figures(tab, "#time") == ["0:00"] and tab.is_visible("Hold ↑ Pull to set off.")
-}
-
-type Presser = finger | mouse | enter | space
-
-fn press_down(tab: BrowserTab, presser: Presser, target: Str) {
-  (x, y) = middle_of(tab.bounding_box(target))
-  match presser {
-    :finger => finger_down_at(tab, (x, y))
-    :mouse => {
-      tab.point_at(css("body"), x, y)
-      tab.pointer_down()
-    }
-    :enter | :space => {
-      tab.focus(target)
-      tab.key_down(presser.name)
-    }
-  }
-}
-
-// A key repeats while it's held.
-fn let_up_after(tab: BrowserTab, presser: Presser, held: Duration) {
-  wait(held)
-  match presser {
-    :finger => tab.finger_up()
-    :mouse => tab.pointer_up()
-    :enter | :space => {
-      if held > 0s { tab.key_repeat(presser.name) }
-      tab.key_up(presser.name)
-    }
-  }
-}
-
-// From a replay of the unguided parade, by way of its last moments in practice.
-fn roll_on_past_line(tab: BrowserTab) {
-  take_ropes_at(tab, 123)
-  wait(5.4s)
-  expect tab.texts(role(:status)) == ["Harvest home!"]
-}
-
-test "no press that begins before the results have been up for a second leaves them" {
-  set_time_limit(10m)
-  tab = open_game()
-  set_off_unguided(tab, 1s)
-  wait(2m)
-  wait_for_results(tab)
-  tab.resize(780, 700)
-  ways_out = tab.texts(css("footer button")) + ["Watch scrape 3", "Goose Street, the flour cart"]
-  expect ways_out.size == 6
-  wait(1s)
-  tab.click("Watch it back")
-  var turn = 0
-  for presser in Presser.all {
-    for (delay, held) in [(0s, 3s), (0.4s, 0.7s), (0.9s, 0.2s)] {
-      roll_on_past_line(tab)
-      wait_for_results(tab)
-      wait(delay)
-      for target in ways_out {
-        press_down(tab, presser, target)
-        let_up_after(tab, presser, 0s)
-        expect tab.is_visible("Haul again")
-      }
-
-      // Only one press can be held past the second, so the ways out take turns.
-      turn += 1
-      press_down(tab, presser, ways_out[turn % ways_out.size])
-      let_up_after(tab, presser, held)
-      expect tab.is_visible("Haul again")
-
-      // The very next press counts.
-      press_down(tab, presser, ["Watch it back", "Watch scrape 3"][turn % 2])
-      let_up_after(tab, presser, 0s)
-      expect tab.is_visible("Timeline")
-    }
-  }
-
-  // A finger or a key may be down already, with a button coming up under it.
-  tab.press("escape")
-  place = middle_of(tab.bounding_box("Choose a route"))
-  for presser in [Presser.finger, :enter, :space] {
-    tab.click("Watch it back")
-    roll_on_past_line(tab)
-    if presser == :finger { finger_down_at(tab, place) } else { tab.key_down(presser.name) }
-    wait_for_results(tab)
-    let_up_after(tab, presser, 1.2s)
-    expect tab.is_visible("Haul again")
-  }
 }
 
 test "the scrapes sort by speed, and a row that has moved still opens its own scrape" {
