@@ -24,14 +24,29 @@ const count_ticks = 3 * ticks_per_second
 
 pub type Phase = title | playing | paused | finished(Report)
 
+// How far a parade has got. Only one that's taken over begins with a count. Each is judged at the
+// line, and its report waits until the wagon has rolled on.
+type Headway = counting(ticks_left: Int) | under_way | rolling_on(Report)
+
+// All that goes with one parade, and starts afresh with the next.
+data Outing {
+  headway: Headway = :under_way,
+
+  // The ghost that's being raced. The saved one may change meanwhile, as it does at the line.
+  rival: Ghost? = none,
+  held: Held = Held(),
+
+  // The call that was being given when the trumpet was pressed. It waits here for the next tick, by
+  // which time the player may have gone on to another.
+  blast_due: Call? = none,
+}
+
 pub var phase = Phase.title
 pub var town = Town(:mill)
-pub var recorded = Recording(@town)
-pub var held = Held()
 
-// The call that was being given when the trumpet was pressed. It waits here for the next tick, by
-// which time the player may have gone on to another.
-var blast_due: Call? = none
+// The recording changes in every tick, so it's kept apart from the outing, which seldom does.
+pub var recorded = Recording(@town)
+var outing = Outing {}
 
 // A replay covers the results or the paused parade, which wait as they are until it's left.
 pub var watched: Replay? = none
@@ -40,41 +55,43 @@ var is_timeline_held = false
 // The moment that's on the screen.
 pub live current = if @watched is some(watched) { watched.moment } else { @recorded.parade }
 
-// The ghost that's being raced. The saved one may change meanwhile, as it does at the line.
-pub var rival: Ghost? = none
+pub live held = @outing.held
+pub live rival = @outing.rival
 
-pub live ghost_wagon = if ghosts.are_shown and @watched is none and @phase != :title {
+pub live count = if @outing.headway is :counting(left) {
+  left.ceil_div(ticks_per_second)
+} else {
+  0
+}
+
+pub live ghost_wagon = if ghosts.are_shown and @watched is none {
   @rival?.wagon_at(@recorded.parade.ticks)
 } else {
   none
 }
 
-var count_ticks_left = 0
-pub live count = @count_ticks_left.ceil_div(ticks_per_second)
-
-// The report waits here while the wagon rolls on.
-var report_at_line: Report? = none
-
 live saved = storage.slot("records", Records {})
 pub live best_so_far = @saved.value
 
 pub fn start(route: Route) {
-  set_out(route)
-  @rival = ghosts.saved_for(route)
-  @phase = :playing
-}
-
-pub fn show_title() {
-  set_out(@town.route)
-  @phase = :title
-}
-
-fn set_out(route: Route) {
   if route != @town.route { @town = Town(route) }
-  @recorded = Recording(@town)
-  @held = Held()
-  @blast_due = none
-  @count_ticks_left = 0
+  set_out(:playing, Recording(@town), Outing { rival: ghosts.saved_for(route) })
+}
+
+pub fn take_ropes() {
+  practice = @watched?.take_ropes() else return
+  saved_ghost = ghosts.saved_for(@town.route)
+  set_out(:playing, practice, Outing { headway: :counting(count_ticks), rival: saved_ghost })
+}
+
+pub fn show_title() { set_out(:title, Recording(@town), Outing {}) }
+
+// Every parade begins here, so none keeps anything of the last.
+fn set_out(take first_phase: Phase, take recording: Recording, take fresh: Outing) {
+  @phase = first_phase
+  @recorded = recording
+  @outing = fresh
+  @watched = none
 }
 
 // A key that's let go during a pause is never heard of, so a pause lets go of them all.
@@ -89,17 +106,17 @@ pub fn resume() {
 }
 
 pub fn press(holder: Holder, control: Control) {
-  if @phase == :playing { @held.press(holder, control) }
+  if @phase == :playing { @outing.held.press(holder, control) }
 }
 
-pub fn release(holder: Holder) { @held.release(holder) }
+pub fn release(holder: Holder) { @outing.held.release(holder) }
 
-pub fn let_go() { @held = Held() }
+pub fn let_go() { @outing.held = Held() }
 
 pub fn trumpet() {
-  if @phase != :playing or @count_ticks_left > 0 or is_before_first_call() { return }
+  if @phase != :playing or @count > 0 or is_before_first_call() { return }
   call = @held.call()
-  if @blast_due is none and @recorded.parade.can_trumpet(call) { @blast_due = call }
+  if @outing.blast_due is none and @recorded.parade.can_trumpet(call) { @outing.blast_due = call }
 }
 
 fn is_before_first_call() -> Bool { @recorded.end() == 0 and @held.is_empty() }
@@ -115,18 +132,6 @@ pub fn watch_scrape(number: Int) {
 }
 
 pub fn stop_watching() { @watched = none }
-
-pub fn take_ropes() {
-  @recorded = @watched?.take_ropes() else return
-  @watched = none
-  @rival = ghosts.saved_for(@town.route)
-  @blast_due = none
-  @count_ticks_left = count_ticks
-  @phase = :playing
-
-  // A pointer that was held at the line may have been let go unheard.
-  let_go()
-}
 
 pub fn play_or_pause() {
   if edit @watched is some(watched) {
@@ -165,49 +170,67 @@ task keep_time {
 
     // Rounding to the nearest tick keeps to one in each frame, on a screen of about the same rate.
     while ticks_owed > 0.5 {
-      match @phase {
-        :title => tick_behind_title()
-        :playing => tick()
-        :paused | :finished(_) => if edit @watched is some(watched) { watched.pass_tick() }
-      }
-
+      pass_tick()
       ticks_owed -= 1.0
     }
+  }
+}
+
+// Time goes by for a replay, or else for the parade, unless that's paused or over.
+fn pass_tick() {
+  if edit @watched is some(watched) {
+    watched.pass_tick()
+  } else if @phase == :title {
+    tick_behind_title()
+  } else if @phase == :playing {
+    tick_parade()
   }
 }
 
 fn tick_behind_title() {
   if Window.matches_media("(prefers-reduced-motion: reduce)") { return }
   @recorded.advance(old_caller.next_call(@recorded.parade, @town))
-  if @recorded.parade.is_home() { set_out(@town.route) }
+  if @recorded.parade.is_home() { show_title() }
 }
 
-// The parade waits for the count, and for the player's first call.
-fn tick() {
-  if @count_ticks_left > 0 {
-    @count_ticks_left -= 1
-    return
+fn tick_parade() {
+  match @outing.headway {
+    :counting(left) => @outing.headway = if left > 1 { :counting(left - 1) } else { :under_way }
+    :under_way => {
+      haul()
+      if has_been_home_for(0) { judge_at_line(@recorded) }
+    }
+    :rolling_on(report) => {
+      haul()
+      if has_been_home_for(closing_ticks) { @phase = :finished(report) }
+    }
   }
+}
 
-  blast = @blast_due.take()
-  if blast is none and is_before_first_call() { return }
-  @recorded.advance(blast else @held.call(), is_trumpeting: blast is not none)
-  if @recorded.parade.is_home() { wind_up(@recorded) }
+fn has_been_home_for(ticks: Int) -> Bool {
+  @recorded.parade.finish_tick == @recorded.parade.ticks - ticks
+}
+
+// Gives the player's call for one tick. The parade waits for the first.
+fn haul() {
+  if @outing.blast_due is some(call) {
+    @recorded.advance(call, is_trumpeting: true)
+    @outing.blast_due = none
+  } else if not is_before_first_call() {
+    @recorded.advance(@held.call())
+  }
 }
 
 // The record and the ghost are saved at the line, since the player may leave before the map is
 // shown. The record goes first, in case there's no room for both.
-fn wind_up(finished: Recording) {
-  parade = finished.parade
-  if parade.finish_tick == parade.ticks {
-    outcome = Report(parade, @town, finished.is_practice)
-    if not finished.is_practice {
-      @saved.change(it => it.add(outcome))
-      ghosts.save_if_faster(outcome.route, Ghost(finished))
-    }
+fn judge_at_line(finished: Recording) {
+  proved require finished.parade.finish_tick == finished.parade.ticks
 
-    @report_at_line = outcome
-  } else if parade.finish_tick == parade.ticks - closing_ticks {
-    @phase = :finished(@report_at_line.take() else panic("a parade that's home has been judged"))
+  outcome = Report(finished.parade, @town, finished.is_practice)
+  if not finished.is_practice {
+    @saved.change(it => it.add(outcome))
+    ghosts.save_if_faster(outcome.route, Ghost(finished))
   }
+
+  @outing.headway = :rolling_on(outcome)
 }
