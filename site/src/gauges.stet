@@ -3,7 +3,8 @@ import icons { Icon }
 import ./game
 import ./picture/colors
 import ./presses { TapButton }
-import ./rules/advice
+import ./rules/advice { spent_percent }
+import ./rules/arms { tiring_percent }
 import ./rules/parade { clock_time }
 import ./rules/rope { hauler_count }
 import ./rules/splits
@@ -71,7 +72,7 @@ view Notices() {
 view Ropes() {
   live bands = game.current.ropes[0].relay.bands()
   live arms = game.current.arms_percent()
-  live kilometers_an_hour = game.current.wagon().speed * 3.6
+  live speed = game.current.wagon().shown_speed()
 
   <section class="panel ropes" aria-label="The ropes">
     <p>
@@ -88,13 +89,13 @@ view Ropes() {
     </div>
     <p>
       <span>"Arms: "<b id="arms">"{@arms}%"</b></span>
-      <span><b id="speed">"{@kilometers_an_hour.to_fixed(0)} km/h"</b></span>
+      <span><b id="speed">"{@speed} km/h"</b></span>
     </p>
     <div class="strip">
       <span
         class="arms"
-        class.tiring={@arms < 70}
-        class.spent={@arms < advice.spent_percent}
+        class.tiring={@arms < tiring_percent}
+        class.spent={@arms < spent_percent}
         style.width="{@arms}%"
       ></span>
     </div>

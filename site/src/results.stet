@@ -10,6 +10,7 @@ import ./presses { SettlingSection }
 import ./rules/parade { clock_time }
 import ./rules/report { Entry, Report, Ribbon }
 import ./rules/splits
+import ./rules/wagon
 
 // A longer list of scrapes scrolls, and results.css cuts it off partway through the next row.
 const rows_in_view = 6
@@ -95,7 +96,8 @@ Row is fields.Fields
 
 fn row_for(entry: Entry) -> Row {
   place = "{entry.street}, {entry.what}"
-  Row { number: entry.number, seconds: entry.seconds, place, kilometers_an_hour: entry.speed * 3.6 }
+  kilometers_an_hour = wagon.kilometers_an_hour(entry.speed)
+  Row { number: entry.number, seconds: entry.seconds, place, kilometers_an_hour }
 }
 
 view ScrapeTable(entries: List<Entry>) {

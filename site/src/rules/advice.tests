@@ -3,18 +3,27 @@ import ./calls { Call, Effort }
 import ./helpers { ease, pull, steady }
 import ./routes { Route }
 
-fn words_at(station: F64, town: Town) -> Text { road_ahead(station, town)?.words() else "" }
+// Steers on at Steady, which keeps their arms fresh, and returns what's said on reaching a station.
+fn said_on_reaching(edit parade: Parade, town: Town, station: F64) -> Text {
+  while parade.station < station {
+    parade.advance(Call { ..steady, side: old_caller.choose_side(parade, town) }, town)
+  }
+
+  advise(parade, town)?.words() else ""
+}
 
 // The middles of Chapel Hill's first two corners are 112.2 and 201.6 meters along.
 test "the hill and each corner are announced in turn" {
+  set_time_limit(2m)
   town = Town(:chapel)
-  expect words_at(25.0, town) == ""
-  expect words_at(40.0, town) == "A hill is coming. Save their arms for it."
-  expect words_at(62.5, town) == "A hill is coming. Save their arms for it."
-  expect words_at(63.0, town) == "Corner to the right in 50 m."
-  expect words_at(90.0, town) == "Corner to the right in 30 m."
-  expect words_at(120.0, town) == "Uphill! This needs a good pull."
-  expect words_at(195.0, town) == "Corner to the left in 10 m."
+  var parade = Parade(town)
+  expect said_on_reaching(edit parade, town, 25.0) == ""
+  expect said_on_reaching(edit parade, town, 40.0) == "A hill is coming. Save their arms for it."
+  expect said_on_reaching(edit parade, town, 62.5) == "A hill is coming. Save their arms for it."
+  expect said_on_reaching(edit parade, town, 63.0) == "Corner to the right in 50 m."
+  expect said_on_reaching(edit parade, town, 90.0) == "Corner to the right in 30 m."
+  expect said_on_reaching(edit parade, town, 120.0) == "Uphill! This needs a good pull."
+  expect said_on_reaching(edit parade, town, 195.0) == "Corner to the left in 10 m."
 }
 
 test "a scrape names what's hit, and says to call the other way" {
@@ -38,7 +47,7 @@ test "a slow beginner who does as they're told gets down Miller's Lane unscratch
 
     // They take two thirds of a second to react.
     noticed = seen[max(seen.size - 40, 0)]
-    if noticed is some(:tiring) { effort = :steady }
+    if noticed is some(:stop_pulling) { effort = :steady }
     call = match noticed {
       some(:call_now(side)) | some(:call_instead_of_ease(side)) => Call { effort, side }
       some(:spent) | some(:resting) => Call { effort: :ease }

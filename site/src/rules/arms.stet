@@ -8,6 +8,9 @@ pub type Arms = Int where 0 <= it <= fresh
 pub const tiring = 7_000
 pub const winded = 2_500
 
+// The gauge of their arms changes color here.
+pub const tiring_percent = tiring * 100 / fresh
+
 // The force of one rested hauler who pulls as hard as they can.
 pub const full_force = 10_000
 pub type Force = Int where 0 <= it <= full_force

@@ -28,6 +28,16 @@ pub data Tug { ahead: Int = 0, across: Int = 0 }
 pub data Wagon { center: Vector, forward: Vector, speed: F64 = 0.0, spin: F64 = 0.0 }
   where 0.0 <= speed <= top_speed
 
+pub fn kilometers_an_hour(meters_a_second: F64) -> F64 { meters_a_second * 3.6 }
+
+// The whole number of km/h that's on the gauge, which the advice goes by too.
+pub fn Wagon.shown_speed(self) -> Int {
+  exact = kilometers_an_hour(@speed)
+
+  // Zero is spelled out because a proof can't tell which way `round` takes a half.
+  if exact < 0.5 { 0 } else { exact.round().to_int_clamped(low: 1) }
+}
+
 pub fn Wagon.outline(self) -> Quad { Quad.rectangle(@center, @forward, length, width) }
 
 // The place that's `ahead` of the wagon's middle and `across` to its right.
