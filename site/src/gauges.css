@@ -12,7 +12,7 @@ header {
   display: grid;
   grid-template: "street buttons" minmax(2rem, auto) "figures figures" / 1fr auto;
   align-items: center;
-  width: 15rem;
+  width: var(--header-width);
   padding: 0.4rem 0.5rem 0.6rem 0.9rem;
 }
 
@@ -26,7 +26,7 @@ dd.late { color: #ff9b85 }
 
 .notices {
   position: fixed;
-  inset: var(--margin) 16.5rem auto;
+  inset: var(--notices-place);
   display: grid;
   justify-items: center;
   gap: 0.4rem;
@@ -40,11 +40,10 @@ dd.late { color: #ff9b85 }
 
 .ropes {
   position: fixed;
-  bottom: var(--margin);
-  left: var(--margin);
+  inset: var(--ropes-place);
   display: grid;
   gap: 0.3rem;
-  width: 18rem;
+  width: var(--ropes-width);
   padding: 0.7rem 0.9rem 0.9rem;
 }
 
@@ -58,7 +57,7 @@ dd.late { color: #ff9b85 }
 
 .advice {
   position: fixed;
-  inset: auto 20rem var(--margin);
+  inset: var(--advice-place);
   display: grid;
   justify-content: center;
   pointer-events: none;
@@ -67,14 +66,7 @@ dd.late { color: #ff9b85 }
 .advice p { margin: 0; padding: 0.6rem 1.2rem; font: 700 1.2rem var(--font-heading); text-align: center }
 .advice .urgent { border-color: #ff9b85; background: #8f1f1a }
 
-/* A replay's bar has the bottom of the screen. */
-@media (min-width: 761px) {
-  :global(.watching) .advice { inset: calc(var(--margin) + 2.6rem) 16.5rem auto }
-}
-
 @media (max-width: 1000px) {
-  .ropes { width: 16rem }
-  .advice { inset: auto 15.5rem var(--margin) 17.5rem }
   .advice p { padding: 0.4rem 0.8rem; font-size: 1rem }
 }
 
@@ -88,32 +80,15 @@ dd.late { color: #ff9b85 }
 }
 
 @media (max-width: 760px) {
-  .notices { inset: 5.7rem var(--margin) auto; justify-items: start }
-  .advice { inset: auto var(--margin) calc(var(--controls-top) + 3.8rem) }
-
-  .ropes {
-    right: var(--margin);
-    bottom: var(--controls-top);
-    grid-template: auto auto / 3fr 2fr;
-    grid-auto-flow: column;
-    width: auto;
-  }
+  .notices { justify-items: start }
+  .ropes { grid-template: auto auto / 3fr 2fr; grid-auto-flow: column; width: auto }
 }
 
 @media (max-height: 480px) and (orientation: landscape) {
-  header, .ropes { width: var(--gauge-width) }
-  .ropes { inset: calc(var(--margin) + 6rem) auto auto var(--margin); grid-template: none; grid-auto-flow: row }
-  .notices { inset: var(--top-middle); justify-items: center }
+  header, .ropes, .advice { width: var(--gauge-width) }
+  .ropes { grid-template: none; grid-auto-flow: row }
+  .notices { justify-items: center }
   .notices .count { position: static; width: 3rem; translate: none; font-size: 2rem; line-height: 3rem }
-
-  /* A replay's timeline has the top of the screen. */
-  :global(.watching) .notices { inset: auto auto calc(var(--margin) + 4.4rem) var(--margin) }
-
-  .advice, :global(.watching) .advice {
-    inset: calc(var(--margin) + var(--map-size) + 0.4rem) var(--margin) auto auto;
-    justify-content: end;
-    width: var(--gauge-width);
-  }
-
+  .advice { justify-content: end }
   .advice p { padding: 0.4rem 0.6rem; font-size: 1rem; line-height: 1.2 }
 }

@@ -14,6 +14,10 @@ with test_tabs
 
 const thumb = 44.0
 
+test "the camera leaves as much room for the title's panel as that takes" {
+  expect open_game(1280, 720).bounding_box(css(".title")).width == camera.title_panel_width
+}
+
 test "on a phone, the routes and the controls all fit on the screen without overlapping" {
   tab = open_game(390, 780)
   last_route = tab.bounding_box(role(:button, "Chapel Hill"))

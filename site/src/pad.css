@@ -3,8 +3,9 @@
   right: var(--margin);
   bottom: var(--margin);
   display: grid;
-  grid-template: "trumpet pull ." 4rem "left ease right" 4rem / 4.4rem 4.4rem 4.4rem;
-  gap: 0.4rem;
+  grid-template: "trumpet pull ." 4rem "left ease right" 4rem;
+  grid-template-columns: repeat(3, var(--pad-button-width));
+  gap: var(--panel-gap);
   touch-action: none;
   user-select: none;
   -webkit-user-select: none;
@@ -40,19 +41,11 @@ button[aria-pressed="true"] :global(*), .trumpet:active :global(*) { color: var(
 @media (max-width: 760px) {
   .pad {
     left: var(--margin);
-    grid-template: "left right trumpet ease pull" 4.2rem / 1fr 1fr 1.1fr 1fr 1fr;
+    grid-template: "left right trumpet ease pull" var(--pad-height) / 1fr 1fr 1.1fr 1fr 1fr;
   }
 }
 
 @media (max-height: 480px) and (orientation: landscape) {
-  .pad {
-    left: var(--margin);
-    grid-template:
-      ". . . trumpet trumpet" 3.2rem
-      "left right . ease pull" 4rem
-      / var(--corner-columns);
-    pointer-events: none;
-  }
-
-  button { font-size: 0.9rem; pointer-events: auto }
+  .pad { grid-template-areas: ". . . trumpet trumpet" "left right . ease pull" }
+  button { font-size: 0.9rem }
 }

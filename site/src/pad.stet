@@ -6,7 +6,7 @@ import ./rules/calls { Call }
 import ./rules/controls { Control }
 
 pub view Pad() {
-  <div class="pad" role="group" aria-label="Calls" on.contextmenu.prevent={}>
+  <div class="pad corners" role="group" aria-label="Calls" on.contextmenu.prevent={}>
     for control in Control.all { <HoldButton control={control}/> }
     <TrumpetButton/>
   </div>

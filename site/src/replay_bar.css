@@ -1,6 +1,6 @@
 .replay {
   position: fixed;
-  inset: auto var(--margin) var(--margin) calc(18.6rem + var(--margin));
+  inset: var(--replay-place);
   display: grid;
   gap: 0.2rem;
   padding: 0.3rem 0.6rem 0.5rem;
@@ -31,32 +31,19 @@ input::-webkit-slider-thumb { appearance: none; width: var(--thumb); height: 2.7
 input::-moz-range-thumb { box-sizing: border-box; width: var(--thumb); height: 2.75rem; border: 1px solid var(--ink); border-radius: 3px; background: var(--gold) }
 
 @media (max-width: 1000px) {
-  .replay { left: calc(16.6rem + var(--margin)) }
   .row small { display: none }
 }
 
 @media (max-width: 760px) {
-  .replay { left: var(--margin) }
   button:not(.icon) { padding-inline: 0.55rem }
 }
 
 /* The timeline goes along the top, and the buttons go where the calls' buttons are. */
 @media (max-height: 480px) and (orientation: landscape) {
-  .replay { inset: var(--top-middle); padding-block: 0 }
-
-  .row {
-    position: fixed;
-    inset: auto var(--margin) var(--margin);
-    display: grid;
-    grid-template:
-      ". . . take take" 3.2rem
-      "play speed . leave leave" 4rem
-      / var(--corner-columns);
-    pointer-events: none;
-  }
-
+  .replay { padding-block: 0 }
+  .row { grid-template-areas: ". . . take take" "play speed . leave leave" }
   .row small { display: none }
-  .row button { width: 100%; height: 100%; margin: 0; padding: 0; white-space: normal; pointer-events: auto }
+  .row button { width: 100%; height: 100%; margin: 0; padding: 0; white-space: normal }
   .row button:not(.primary, [aria-pressed="true"]) { background: var(--panel) }
   .play { grid-area: play }
   .speed { grid-area: speed }

@@ -10,7 +10,7 @@ import ./rules/wagon { ticks_per_second }
 pub view ReplayBar(watched: Replay) {
   <section class="replay" aria-label="Replay">
     <Timeline tick={watched.moment.ticks}/>
-    <div class="row">
+    <div class="row corners">
       <TapButton
         class="icon play"
         aria-label={if watched.is_playing { "Pause" } else { "Play" }}

@@ -1,7 +1,7 @@
 .title {
   position: fixed;
   inset: 0 auto 0 0;
-  width: min(29rem, 100%);
+  width: min(29rem, 100%); /* This is `title_panel_width` in picture/camera.stet too. */
   display: flex;
   flex-direction: column;
   justify-content: safe center;

@@ -2,7 +2,8 @@
 import ../rules/parade { Parade }
 import ../rules/vector { Vector }
 
-const menu_width = 464.0
+// title.css makes the title's panel 29rem wide, and a rem is 16 pixels at the usual size of text.
+pub const title_panel_width = 29.0 * 16.0
 
 // A place on the ground, and a height above it.
 pub data Point { ground: Vector, z: F64 = 0.0 }
@@ -49,14 +50,14 @@ pub fn Camera.behind(wagon: Vector, forward: Vector, screen: Screen) -> Camera {
   aimed_at(wagon + forward * lead, forward, 28.0 + lead, 38.0, screen)
 }
 
-// The view behind the title, from over the haulers' heads, which leaves room for the menu.
+// The view behind the title, from over the haulers' heads, which leaves room for its panel.
 pub fn Camera.facing(wagon: Vector, forward: Vector, screen: Screen) -> Camera {
   backward = (forward.to_the_right() * 0.16 - forward).unit()
   camera = aimed_at(wagon + forward * 5.0, backward, 40.0, 23.0, screen)
   if screen.width > screen.height {
     Camera {
       ..camera,
-      middle: Vector { x: (screen.width + menu_width) / 2.0, y: screen.height * 0.56 },
+      middle: Vector { x: (screen.width + title_panel_width) / 2.0, y: screen.height * 0.56 },
     }
   } else {
     Camera {
