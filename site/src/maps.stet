@@ -1,7 +1,7 @@
 // Maps of the route, with north at the top. Their units are meters.
 import ./game
 import ./rules/pins { dot_radius, halt_size, pin_radius }
-import ./rules/report { Entry, Report }
+import ./rules/report { ListedScrape, Report }
 import ./rules/street { stretches }
 import ./rules/town { Town }
 import ./rules/vector { Vector }
@@ -57,13 +57,13 @@ pub view RouteMap() {
 // The map at the end, which has the wagon's track and every scrape.
 pub view ScrapeMap(town: Town, report: Report) {
   live corners = corners_of(town)
-  live frame = frame_round(@corners + report.entries.map(entry => entry.pin), 36.0)
+  live frame = frame_round(@corners + report.scrapes.map(scrape => scrape.pin), 36.0)
 
   <svg
     class="scrape-map"
     viewBox={@frame}
     role="group"
-    aria-label="A map with {report.entries.size.with_noun("scrape", "scrapes")}"
+    aria-label="A map with {report.scrapes.size.with_noun("scrape", "scrapes")}"
   >
     <polyline class="paving" points={points_of(@corners)}/>
     for index, block in town.blocks key index {
@@ -85,13 +85,13 @@ pub view ScrapeMap(town: Town, report: Report) {
         height={halt_size}
       />
     }
-    for entry in report.entries {
-      <polyline class="leader" points={points_of([entry.place, entry.pin])}/>
+    for scrape in report.scrapes {
+      <polyline class="leader" points={points_of([scrape.place, scrape.pin])}/>
     }
-    for entry in report.entries {
-      <circle class="scrape" cx={entry.place.x} cy={entry.place.y} r={dot_radius}/>
+    for scrape in report.scrapes {
+      <circle class="scrape" cx={scrape.place.x} cy={scrape.place.y} r={dot_radius}/>
     }
-    for entry in report.entries { <Pin entry={entry}/> }
+    for scrape in report.scrapes { <Pin scrape={scrape}/> }
   </svg>
 }
 
@@ -99,17 +99,17 @@ view Sign(place: Vector, words: Str) {
   <text class="sign" x={place.x} y={place.y}>{words}</text>
 }
 
-view Pin(entry: Entry) {
+view Pin(scrape: ListedScrape) {
   <g
     class="pin"
     role="button"
     tabindex="0"
-    aria-label="Watch scrape {entry.number}"
-    on.click={game.watch_scrape(entry.number)}
-    on.keydown.enter.prevent={game.watch_scrape(entry.number)}
-    on.keydown.space.prevent={game.watch_scrape(entry.number)}
+    aria-label="Watch scrape {scrape.number}"
+    on.click={game.watch_scrape(scrape.number)}
+    on.keydown.enter.prevent={game.watch_scrape(scrape.number)}
+    on.keydown.space.prevent={game.watch_scrape(scrape.number)}
   >
-    <circle cx={entry.pin.x} cy={entry.pin.y} r={pin_radius}/>
-    <text x={entry.pin.x} y={entry.pin.y}>{entry.number}</text>
+    <circle cx={scrape.pin.x} cy={scrape.pin.y} r={pin_radius}/>
+    <text x={scrape.pin.x} y={scrape.pin.y}>{scrape.number}</text>
   </g>
 }

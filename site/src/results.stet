@@ -8,7 +8,7 @@ import ./ghosts
 import ./maps { ScrapeMap }
 import ./presses { SettlingSection }
 import ./rules/parade { clock_time }
-import ./rules/report { Entry, Report, Ribbon }
+import ./rules/report { ListedScrape, Report, Ribbon }
 import ./rules/splits
 import ./rules/wagon
 
@@ -41,7 +41,7 @@ pub view Results(report: Report) {
         for ribbon in Ribbon.all { <RibbonCard report={report} ribbon={ribbon}/> }
       </ul>
       <StreetTable/>
-      if not report.entries.is_empty() { <ScrapeTable entries={report.entries}/> }
+      if not report.scrapes.is_empty() { <ScrapeTable scrapes={report.scrapes}/> }
       <WhatNext report={report}/>
     </div>
   </SettlingSection>
@@ -49,7 +49,7 @@ pub view Results(report: Report) {
 
 fn figure_for(report: Report, ribbon: Ribbon) -> Text {
   match ribbon {
-    :unscratched => report.entries.size.with_noun("scrape", "scrapes")
+    :unscratched => report.scrapes.size.with_noun("scrape", "scrapes")
     :punctual => "{clock_time(report.seconds)} of {clock_time(report.route.bell_seconds)}"
     :courteous => report.halts.size.with_noun("stop", "stops")
   }
@@ -94,13 +94,13 @@ view StreetTable() {
 data Row { number: Int, seconds: Int, place: Text, kilometers_an_hour: F64 }
 Row is fields.Fields
 
-fn row_for(entry: Entry) -> Row {
-  place = "{entry.street}, {entry.what}"
-  kilometers_an_hour = wagon.kilometers_an_hour(entry.speed)
-  Row { number: entry.number, seconds: entry.seconds, place, kilometers_an_hour }
+fn row_for(scrape: ListedScrape) -> Row {
+  place = "{scrape.street}, {scrape.what}"
+  kilometers_an_hour = wagon.kilometers_an_hour(scrape.speed)
+  Row { number: scrape.number, seconds: scrape.seconds, place, kilometers_an_hour }
 }
 
-view ScrapeTable(entries: List<Entry>) {
+view ScrapeTable(scrapes: List<ListedScrape>) {
   live columns = [
     data_table.column("number", "No.", width: 56, numeric: true),
     data_table.column("place", "What was hit", cell_class: "wrap"),
@@ -108,13 +108,13 @@ view ScrapeTable(entries: List<Entry>) {
     data_table.column("kilometers_an_hour", "km/h", width: 64, numeric: true),
   ]
   live table =
-    data_table.table(entries.map(row_for), row => "{row.number}", @columns, is_paged: false)
-  live is_long = entries.size > rows_in_view
+    data_table.table(scrapes.map(row_for), row => "{row.number}", @columns, is_paged: false)
+  live is_long = scrapes.size > rows_in_view
 
   <div class="scrapes" class.long={@is_long}>
     <p>
       <span>"Choose a scrape to watch it."</span>
-      if @is_long { <b>"Scroll for all {entries.size} ↓"</b> }
+      if @is_long { <b>"Scroll for all {scrapes.size} ↓"</b> }
     </p>
     <data_table.Table table={@table} label="Scrapes" cards={false} class="listing">
       view cell(row, field) {

@@ -9,7 +9,7 @@ import ../rules/wagon { tick_seconds }
 import ./brush { Brush }
 import ./camera { Point }
 import ./colors
-import ./tower
+import ./wagon_model
 
 const ribbons: List<Text> = ["#e8432a", "#fff1d0", "#1f9a8e", "#f5bd3a"]
 const ink = "#24141c"
@@ -59,7 +59,7 @@ pub fn paint_ribbons(brush: Brush, parade: Parade) {
       drift = cart.forward.to_the_right() * (spread * (1.0 + along * 0.75) + flutter)
       Point {
         ground: top + drift - cart.forward * (along * cart.speed * 0.06),
-        z: tower.height - 2.7 - along * 0.3,
+        z: wagon_model.height - 2.7 - along * 0.3,
       }
     })
 

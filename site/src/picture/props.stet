@@ -16,7 +16,7 @@ pub fn prop(kind: Prop, outline: Quad, edit rng: Rng) -> Model {
   match kind {
     :stall => add_stall(edit model, outline, edit rng)
     :cart => add_cart(edit model, outline)
-    :tower => add_tower(edit model, outline)
+    :gate_tower => add_gate_tower(edit model, outline)
   }
 
   model
@@ -50,7 +50,7 @@ fn add_cart(edit model: Model, outline: Quad) {
   }
 }
 
-fn add_tower(edit model: Model, outline: Quad) {
+fn add_gate_tower(edit model: Model, outline: Quad) {
   model.add_solid(outline.corners, 0.0, 9.0, 0xb7ad9c)
   for index in 0..4 {
     model.add_wall(portion(outline.edge(index), 0.3, 0.7), 3.5, 8.0, 0xc9432f)

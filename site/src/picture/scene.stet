@@ -11,7 +11,7 @@ import ./crowd
 import ./figures { Sheet }
 import ./flourishes
 import ./scenery { Scenery, shadow_of }
-import ./tower
+import ./wagon_model
 
 const grass = "#98a05a"
 const shade = "rgb(62 38 84 / 0.26)"
@@ -79,7 +79,7 @@ fn paint_upright(
   people = crowd.haulers(parade) + crowd.onlookers(parade, town, camera)
   var queue = List<(F64, Upright)>()
   wagon_distance = parade.wagon().center.distance_to(camera.foot)
-  if ghost is some(cart) and camera.sees(cart.center, tower.height) {
+  if ghost is some(cart) and camera.sees(cart.center, wagon_model.height) {
     queue.push((ghost_depth(cart.center.distance_to(camera.foot), wagon_distance), :ghost(cart)))
   }
 
@@ -120,13 +120,19 @@ fn ghost_depth(distance: F64, wagon_distance: F64) -> F64 {
 fn paint_wagon(brush: Brush, parade: Parade) {
   sway = flourishes.sway(parade)
   is_halting = parade.marshal.is_halting
-  brush.paint(tower.build(parade.wagon(), sway, parade.station, is_halting, brush.camera.foot))
+  brush.paint(
+    wagon_model.build(parade.wagon(), sway, parade.station, is_halting, brush.camera.foot)
+  )
   flourishes.paint_ribbons(brush, parade)
 }
 
 // It's a line drawing in grays, since any color over the haulers could be taken for a call.
 fn paint_ghost(brush: Brush, cart: Wagon) {
-  brush.sketch(tower.build(cart, Vector {}, 0.0, false, brush.camera.foot), ghost_wash, ghost_edges)
+  brush.sketch(
+    wagon_model.build(cart, Vector {}, 0.0, false, brush.camera.foot),
+    ghost_wash,
+    ghost_edges,
+  )
 }
 
 // The distance fades into the evening light.

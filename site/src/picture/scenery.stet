@@ -34,7 +34,7 @@ pub fn Scenery.new(town: Town) -> Scenery {
   for block in town.blocks {
     if block.prop is some(kind) {
       scenery.standing.push(props.prop(kind, block.outline, edit rng))
-      scenery.shadows.append(shadow_of(block.outline, if kind == :tower { 10.0 } else { 2.0 }))
+      scenery.shadows.append(shadow_of(block.outline, if kind == :gate_tower { 10.0 } else { 2.0 }))
     } else {
       scenery.add_house(block.outline, is_on_route: true, edit rng)
     }

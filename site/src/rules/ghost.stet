@@ -25,12 +25,13 @@ fn nearest_whole(number: F64) -> Int { number.round().to_int() else panic("the w
 fn Pose.center(self) -> Vector { Vector { x: F64(@x), y: F64(@y) } / 100.0 }
 fn Pose.forward(self) -> Vector { Vector.at_angle(F64(@heading) / 1000.0) }
 
-// It got home after `ticks`, and first entered each later street at one of `entries`. The track has
-// evenly timed poses from the start, and then the one at the line.
-pub type Ghost { pub readonly ticks: Int, pub readonly entries: List<Int>, track: List<Pose> }
+// It got home after `ticks`, and first entered each later street at one of `entry_ticks`. The track
+// has evenly timed poses from the start, and then the one at the line.
+pub type Ghost { pub readonly ticks: Int, pub readonly entry_ticks: List<Int>, track: List<Pose> }
   claim @ticks > 0 and @track.size - 2 == (@ticks - 1) / ticks_between_poses
 
-pub Ghost is Json
+// The ghosts in players' browsers have these times under the name "entries".
+pub Ghost is Json { entry_ticks as "entries" }
 
 pub fn Ghost.new(recording: Recording) -> Ghost {
   // Only an ordinary parade that got home can become a ghost.
@@ -43,13 +44,13 @@ pub fn Ghost.new(recording: Recording) -> Ghost {
     pose_of(recording.wagon_at(min(index * ticks_between_poses, ticks)))
   })
 
-  Ghost { ticks, entries: recording.entries(), track }
+  Ghost { ticks, entry_ticks: recording.entry_ticks(), track }
 }
 
 // One that has been damaged may still be read, and have the wrong streets.
 pub fn Ghost.fits(self, route: Route) -> Bool {
-  times = [0] + @entries + [@ticks]
-  @entries.size == route.legs().size - 1 and times == times.sorted()
+  times = [0] + @entry_ticks + [@ticks]
+  @entry_ticks.size == route.legs().size - 1 and times == times.sorted()
 }
 
 // It stays at the line once it's home.

@@ -29,8 +29,12 @@ test "a parade on any route makes a ghost that fits it" {
   expect Ghost(recording).fits(town.route)
 }
 
-fn ghost_of(ticks: Int, take entries: List<Int>) -> Ghost {
-  Ghost { ticks, entries, track: List.filled((ticks + 19) / 10, Pose { x: 0, y: 0, heading: 0 }) }
+fn ghost_of(ticks: Int, take entry_ticks: List<Int>) -> Ghost {
+  Ghost {
+    ticks,
+    entry_ticks,
+    track: List.filled((ticks + 19) / 10, Pose { x: 0, y: 0, heading: 0 }),
+  }
 }
 
 test "a ghost is saved under the names that players' browsers already have" {
@@ -45,14 +49,14 @@ test "only a faster parade takes the place of a ghost that fits, if only by a ti
   keep_faster(edit kept, ghost_of(100, [10, 20]), :mill)
   keep_faster(edit kept, ghost_of(101, [11, 21]), :mill)
   keep_faster(edit kept, ghost_of(100, [12, 22]), :mill)
-  expect kept?.entries == [10, 20]
+  expect kept?.entry_ticks == [10, 20]
   keep_faster(edit kept, ghost_of(99, [13, 23]), :mill)
-  expect kept?.entries == [13, 23]
+  expect kept?.entry_ticks == [13, 23]
 }
 
 test "a ghost with the wrong streets gives way to any parade" {
-  entries: List<Int> = each([], [10], [20, 10], [-1, 10], [10, 51], [10, 20, 30])
-  var kept: Ghost? = ghost_of(50, entries)
+  entry_ticks: List<Int> = each([], [10], [20, 10], [-1, 10], [10, 51], [10, 20, 30])
+  var kept: Ghost? = ghost_of(50, entry_ticks)
   keep_faster(edit kept, ghost_of(100, [10, 20]), :mill)
   expect kept?.ticks == 100
 }

@@ -56,7 +56,7 @@ pub fn unguided(seconds: Int, until: Int? = none) -> Recording {
 
 // The results of a parade with no scrapes.
 pub fn report_of(route: Route, seconds: Int, halts: Size) -> Report {
-  Report { route, seconds, entries: [], halts: List.filled(halts, Vector {}), trail: [] }
+  Report { route, seconds, scrapes: [], halts: List.filled(halts, Vector {}), trail: [] }
 }
 
 // The old caller has five minutes to get there.

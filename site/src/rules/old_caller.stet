@@ -1,5 +1,6 @@
-// A caller who knows the town. They drive the parade behind the title, and show in the tests that
-// every route can be finished without a scrape.
+// A caller who knows the town. They drive the parade behind the title, and their choice of side is
+// the lesson in turning on Miller's Lane, so a change to it changes what players are told. They
+// also show in the tests that every route can be finished without a scrape.
 import ./arms
 import ./calls { Call, Effort, Side }
 import ./parade { Parade }

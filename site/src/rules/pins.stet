@@ -34,11 +34,11 @@ pub data Dot { place: Vector, away: Vector }
 // from further out, where there's more room between them.
 pub fn place_pins(dots: [Dot], halts: [Vector], town: Town) -> List<Vector> {
   claim result.size == dots.size
-  claim every index, pin in result { fits(pin, dots, result[..index], halts) }
+  claim every index, pin in result { fits(pin, index, dots, result[..index], halts) }
 
   var nearest = shortest_line, pins = List<Vector>()
   while pins.size < dots.size {
-    if best_place(dots, pins, halts, town, nearest) is some(pin) {
+    if best_place(pins.size, dots, pins, halts, town, nearest) is some(pin) {
       pins.push(pin)
     } else {
       pins.clear()
@@ -49,11 +49,19 @@ pub fn place_pins(dots: [Dot], halts: [Vector], town: Town) -> List<Vector> {
   pins
 }
 
-// The place for the pin of the first dot that has none. A short line straight back is best.
-fn best_place(dots: [Dot], pins: [Vector], halts: [Vector], town: Town, nearest: F64) -> Vector? {
-  claim if result is some(pin) { fits(pin, dots, pins, halts) }
+// The place for the pin of the dot at position `placing`, where `pins` has those of the dots before
+// it. A short line straight back is best.
+fn best_place(
+  placing: Int,
+  dots: [Dot],
+  pins: [Vector],
+  halts: [Vector],
+  town: Town,
+  nearest: F64,
+) -> Vector? {
+  claim if result is some(pin) { fits(pin, placing, dots, pins, halts) }
 
-  (dot, streets) = (dots[pins.size], stretches(town.legs))
+  (dot, streets) = (dots[placing], stretches(town.legs))
   var best: Vector? = none, least = F64.max_value(), choices = 0
   for ring in 0..ring_count {
     if choices >= enough_choices { break }
@@ -64,10 +72,10 @@ fn best_place(dots: [Dot], pins: [Vector], halts: [Vector], town: Town, nearest:
       detour = length + swing_cost * swing.abs()
       if detour >= least { continue }
       pin = dot.place + Vector.at_angle(dot.away.angle() + swing) * length
-      if not fits(pin, dots, pins, halts) { continue }
+      if not fits(pin, placing, dots, pins, halts) { continue }
       choices += 1
       cost = detour
-        + clutter(pin, dots, pins, halts)
+        + clutter(pin, placing, dots, pins, halts)
         + if is_in_street(pin, streets, town) { confusing_cost } else { 0.0 }
       if cost < least { (best, least) = (some(pin), cost) }
     }
@@ -76,9 +84,9 @@ fn best_place(dots: [Dot], pins: [Vector], halts: [Vector], town: Town, nearest:
   best
 }
 
-// Whether the next pin could go there, and hide nothing.
-fn fits(pin: Vector, dots: [Dot], pins: [Vector], halts: [Vector]) -> Bool {
-  start = dots[pins.size].place
+// Whether the pin of the dot that's being placed could go there, and hide nothing.
+fn fits(pin: Vector, placing: Int, dots: [Dot], pins: [Vector], halts: [Vector]) -> Bool {
+  start = dots[placing].place
   for index, other in pins {
     is_apart = pin.distance_to(other) >= pin_clearance
       and pin.distance_to_line(dots[index].place, other) >= line_clearance
@@ -91,16 +99,16 @@ fn fits(pin: Vector, dots: [Dot], pins: [Vector], halts: [Vector]) -> Bool {
 }
 
 // How much harder this line, and the lines to come, would be to follow.
-fn clutter(pin: Vector, dots: [Dot], pins: [Vector], halts: [Vector]) -> F64 {
-  start = dots[pins.size].place
+fn clutter(pin: Vector, placing: Int, dots: [Dot], pins: [Vector], halts: [Vector]) -> F64 {
+  start = dots[placing].place
   var cost = 0.0
   for index, other in dots {
-    if index == pins.size { continue }
+    if index == placing { continue }
 
     // A dot that's next to this one is only in the way if the line goes toward it.
     gap = other.place.distance_to_line(start, pin)
     if gap < min(2.0 * dot_radius, 0.8 * other.place.distance_to(start)) { cost += confusing_cost }
-    if index < pins.size {
+    if index < placing {
       if lines_cross((start, pin), (other.place, pins[index])) { cost += confusing_cost }
     } else {
       // That dot's own line will want to go straight back.

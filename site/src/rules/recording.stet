@@ -184,7 +184,7 @@ pub fn Recording.halt_ticks(self) -> List<Int> {
 }
 
 // The time on the clock, in ticks, as each street after the first was first entered.
-pub fn Recording.entries(self) -> List<Int> {
+pub fn Recording.entry_ticks(self) -> List<Int> {
   List.filled_by(@furthest_leg(), leg => @frames.partition_point(it => it.furthest_leg <= leg) + 1)
 }
 

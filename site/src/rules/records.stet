@@ -21,7 +21,7 @@ pub fn Records.best(self, route: Route) -> Best? {
 // A record is no worse than the earlier one or the new parade, and has nothing that neither earned.
 spec fn is_best_of(best: Best, earlier: Best?, report: Report) -> Bool {
   is_least_of(best.seconds, earlier?.seconds, report.seconds)
-    and is_least_of(best.scrapes, earlier?.scrapes, report.entries.size)
+    and is_least_of(best.scrapes, earlier?.scrapes, report.scrapes.size)
     and every ribbon: Ribbon {
       was_won = earlier is some(record) and record.ribbons.has(ribbon)
       best.ribbons.has(ribbon) == (was_won or report.has_won(ribbon))
@@ -42,10 +42,10 @@ pub fn Records.add(edit self, report: Report) {
   }
 
   before = @best(report.route)
-    else Best { seconds: report.seconds, scrapes: report.entries.size, ribbons: [] }
+    else Best { seconds: report.seconds, scrapes: report.scrapes.size, ribbons: [] }
   after = Best {
     seconds: min(before.seconds, report.seconds),
-    scrapes: min(before.scrapes, report.entries.size),
+    scrapes: min(before.scrapes, report.scrapes.size),
     ribbons: Ribbon.all.filter(ribbon => before.ribbons.has(ribbon) or report.has_won(ribbon)),
   }
 

@@ -1,5 +1,5 @@
 import ./helpers { report_of }
-import ./report { Entry }
+import ./report { ListedScrape }
 import ./vector { Vector }
 
 test "a route keeps its best time and every ribbon that's been won on it, and no other's" {
@@ -13,8 +13,8 @@ test "a route keeps its best time and every ribbon that's been won on it, and no
   expect Route.all.count(other => records.best(other) is none) == 2
 }
 
-fn scraped_report(seconds: Int, scrapes: Size) -> Report {
-  entries = List.filled_by(scrapes, index => Entry {
+fn scraped_report(seconds: Int, count: Size) -> Report {
+  scrapes = List.filled_by(count, index => ListedScrape {
     number: index + 1,
     place: Vector {},
     pin: Vector {},
@@ -24,7 +24,7 @@ fn scraped_report(seconds: Int, scrapes: Size) -> Report {
     speed: 1.0,
   })
 
-  Report { ..report_of(:mill, seconds, 1), entries }
+  Report { ..report_of(:mill, seconds, 1), scrapes }
 }
 
 test "the best time and the fewest scrapes may come from different parades" {

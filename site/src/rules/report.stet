@@ -17,7 +17,7 @@ pub table Ribbon | title: Str        | condition: Str {
 pub Ribbon is Json
 
 // A scrape as it's listed. It happened at `place`, and its number goes at `pin`.
-pub data Entry {
+pub data ListedScrape {
   key number: Int,
   place: Vector,
   pin: Vector,
@@ -30,7 +30,7 @@ pub data Entry {
 pub data Report {
   route: Route,
   seconds: Int,
-  entries: List<Entry>,
+  scrapes: List<ListedScrape>,
   halts: List<Vector>,
   trail: List<Vector>,
   is_practice: Bool = false,
@@ -41,24 +41,26 @@ pub fn Report.new(parade: Parade, town: Town, is_practice: Bool) -> Report {
   proved require parade.finish_tick == parade.ticks
 
   // Every scrape is there, numbered in order, and at the place where it happened.
-  claim result.entries.size == parade.scrapes.all.size
+  claim result.scrapes.size == parade.scrapes.all.size
   claim every index, scrape in parade.scrapes.all {
-    result.entries[index].number == index + 1
-      and identical(result.entries[index].place, scrape.start)
+    result.scrapes[index].number == index + 1
+      and identical(result.scrapes[index].place, scrape.start)
   }
 
   // No pin covers a scrape's dot, a stop or another pin, and no pin's line runs under another. A
   // square's corners are less than three quarters of its size from its middle.
-  claim every index, entry in result.entries {
-    (every other in result.entries { entry.pin.distance_to(other.place) > pin_radius + dot_radius })
+  claim every index, scrape in result.scrapes {
+    (every other in result.scrapes {
+      scrape.pin.distance_to(other.place) > pin_radius + dot_radius
+    })
       and (every halt in result.halts {
-        entry.pin.distance_to(halt) > pin_radius + 0.75 * halt_size
+        scrape.pin.distance_to(halt) > pin_radius + 0.75 * halt_size
       })
       and every earlier in 0..index {
-        other = result.entries[earlier]
-        entry.pin.distance_to(other.pin) > 2.0 * pin_radius
-          and entry.pin.distance_to_line(other.place, other.pin) > pin_radius
-          and other.pin.distance_to_line(entry.place, entry.pin) > pin_radius
+        other = result.scrapes[earlier]
+        scrape.pin.distance_to(other.pin) > 2.0 * pin_radius
+          and scrape.pin.distance_to_line(other.place, other.pin) > pin_radius
+          and other.pin.distance_to_line(scrape.place, scrape.pin) > pin_radius
       }
   }
 
@@ -76,11 +78,11 @@ pub fn Report.new(parade: Parade, town: Town, is_practice: Bool) -> Report {
 
   all = parade.scrapes.all
   placed = place_pins(all.map(scrape => dot_for(scrape, town)), parade.marshal.halts, town)
-  entries = List.filled_by(all.size, index => entry_for(all[index], index + 1, placed[index], town))
+  listed = List.filled_by(all.size, index => listing_of(all[index], index + 1, placed[index], town))
   Report {
     route: town.route,
     seconds: parade.seconds(),
-    entries,
+    scrapes: listed,
     halts: parade.marshal.halts,
     trail: parade.trail + [parade.wagon().center],
     is_practice,
@@ -91,9 +93,9 @@ fn dot_for(scrape: Scrape, town: Town) -> Dot {
   Dot { place: scrape.start, away: -town.blocks[scrape.block].outline.outward(0) }
 }
 
-fn entry_for(scrape: Scrape, number: Int, pin: Vector, town: Town) -> Entry {
+fn listing_of(scrape: Scrape, number: Int, pin: Vector, town: Town) -> ListedScrape {
   block = town.blocks[scrape.block]
-  Entry {
+  ListedScrape {
     number,
     place: scrape.start,
     pin,
@@ -107,7 +109,7 @@ fn entry_for(scrape: Scrape, number: Int, pin: Vector, town: Town) -> Entry {
 pub fn Report.has_won(self, ribbon: Ribbon) -> Bool {
   if @is_practice { return false }
   match ribbon {
-    :unscratched => @entries.is_empty()
+    :unscratched => @scrapes.is_empty()
     :punctual => @seconds < @route.bell_seconds
     :courteous => @halts.is_empty()
   }
@@ -115,7 +117,7 @@ pub fn Report.has_won(self, ribbon: Ribbon) -> Bool {
 
 pub fn Report.verdict(self) -> Str {
   if Ribbon.all.all(ribbon => @has_won(ribbon)) { return "They'll sing of this one for years." }
-  match @entries.size {
+  match @scrapes.size {
     0 => "The paint is as fresh as it was this morning."
     1..=2 => "Nothing that a lick of paint won't hide."
     3..=6 => "The carpenter will eat well this winter."

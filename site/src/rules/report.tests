@@ -22,12 +22,12 @@ test "a wagon that's dragged along the left wall has a pin for each house, and n
   while not parade.is_home() { parade.advance(old_caller.next_call(parade, town), town) }
 
   report = Report(parade, town, false)
-  expect report.entries.size >= 6 and not report.has_won(:unscratched)
-  for entry in report.entries {
+  expect report.scrapes.size >= 6 and not report.has_won(:unscratched)
+  for scrape in report.scrapes {
     // Miller's Lane runs north, with its left wall 10 meters to the west.
-    expect entry.street == "Miller's Lane"
-      and entry.place.x.is_near(-10.0, 0.1)
-      and entry.pin.x < -15.0
-    expect report.entries.count(other => other.pin.distance_to(entry.pin) < 13.0) == 1
+    expect scrape.street == "Miller's Lane"
+      and scrape.place.x.is_near(-10.0, 0.1)
+      and scrape.pin.x < -15.0
+    expect report.scrapes.count(other => other.pin.distance_to(scrape.pin) < 13.0) == 1
   }
 }

@@ -13,7 +13,7 @@ pub const gang_length = 2.3
 pub const bare_length = 10.0
 
 // A span is taut if it's within this much of its full length.
-const give = 0.06
+const taut_tolerance = 0.06
 
 pub data Knot { point: Vector, station: F64, offset: F64 }
 
@@ -39,7 +39,9 @@ pub fn span_length(gang: Int) -> F64 {
 
 pub fn Rope.span(self, gang: Int) -> Vector { @knots[gang + 1].point - @knots[gang].point }
 
-pub fn Rope.is_taut(self, gang: Int) -> Bool { @span(gang).length() >= span_length(gang) - give }
+pub fn Rope.is_taut(self, gang: Int) -> Bool {
+  @span(gang).length() >= span_length(gang) - taut_tolerance
+}
 
 pub fn Rope.move_knot(edit self, index: Int, knot: Knot) { @knots[index] = knot }
 

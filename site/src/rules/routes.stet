@@ -5,7 +5,7 @@ import ./calls { Side }
 pub table Prop | length: F64 | depth: F64 {
   stall        | 7.0         | 4.2
   cart         | 4.5         | 3.4
-  tower        | 6.0         | 3.4
+  gate_tower   | 6.0         | 3.4
 }
 
 // `at` is measured from the start of the street.
@@ -74,8 +74,8 @@ fn market_legs() -> List<Leg> {
 fn chapel_legs() -> List<Leg> {
   candle_row: List<Fixture> = [fixture(:stall, "the candle stall", 40.0, :left)]
   old_gate: List<Fixture> = [
-    fixture(:tower, "the Old Gate", 48.0, :left),
-    fixture(:tower, "the Old Gate", 48.0, :right),
+    fixture(:gate_tower, "the Old Gate", 48.0, :left),
+    fixture(:gate_tower, "the Old Gate", 48.0, :right),
   ]
 
   [

@@ -19,17 +19,17 @@ pub fn in_seconds(ticks: Int) -> Text { "{tenths(ticks) / 10}.{tenths(ticks) % 1
 pub data Split { street: Text, ticks: Int, gain: Int? }
 pub Split is fields.Fields
 
-fn time_in(leg: Int, entries: [Int], finish: Int) -> Int {
-  (if leg == entries.size { finish } else { entries[leg] })
-    - if leg == 0 { 0 } else { entries[leg - 1] }
+fn time_in(leg: Int, entry_ticks: [Int], finish: Int) -> Int {
+  (if leg == entry_ticks.size { finish } else { entry_ticks[leg] })
+    - if leg == 0 { 0 } else { entry_ticks[leg - 1] }
 }
 
 // A street's time runs from first entering it to first entering the next, or to the finish line.
 pub fn splits_of(finished: Recording, rival: Ghost?) -> List<Split> {
-  entries = finished.entries()
-  List.filled_by(entries.size + 1, leg => {
-    ticks = time_in(leg, entries, finished.end())
-    gain = rival.map(raced => time_in(leg, raced.entries, raced.ticks) - ticks)
+  entry_ticks = finished.entry_ticks()
+  List.filled_by(entry_ticks.size + 1, leg => {
+    ticks = time_in(leg, entry_ticks, finished.end())
+    gain = rival.map(raced => time_in(leg, raced.entry_ticks, raced.ticks) - ticks)
     Split { street: finished.town.legs[leg].name, ticks, gain }
   })
 }
@@ -41,10 +41,10 @@ pub fn gain_words(gain: Int) -> Text {
 
 // How many ticks before the ghost the wagon got to its street, if it has only just got there.
 pub fn recent_lead(recording: Recording, rival: Ghost) -> Int? {
-  entries = recording.entries()
-  entered = try entries.last()
+  entry_ticks = recording.entry_ticks()
+  entered = try entry_ticks.last()
   if recording.parade.ticks - entered >= notice_ticks { return none }
-  rival.entries[entries.size - 1] - entered
+  rival.entry_ticks[entry_ticks.size - 1] - entered
 }
 
 pub fn lead_words(lead: Int) -> Text {
