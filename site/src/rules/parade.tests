@@ -263,6 +263,19 @@ test "a trumpeted call waits behind a spoken one, which every hauler still acts 
   expect parade.blasts_left == 2 and bands_of(parade) == Set.of(["179 Steady, 1 Pull, 70 Ease"])
 }
 
+test "the README's first parade goes as it says, though its second of Pull is only roughly one" {
+  set_time_limit(2m)
+  (town, pulling_ticks) = (Town(:mill), each(30, 60, 120))
+  var parade = Parade(town)
+  while not parade.is_home() {
+    parade.advance(if parade.ticks < pulling_ticks { pull } else { steady }, town)
+  }
+
+  expect 44 <= parade.scrapes.all[0].first_tick / 60 <= 46 and 123 <= parade.seconds() <= 124
+  expect town.blocks[parade.scrapes.all[0].block].prop is none
+  expect parade.scrapes.all.size == 4 and parade.marshal.halts.size == 2
+}
+
 test "the corners can't be taken without calling, but the wagon still grinds home" {
   set_time_limit(2m)
   town = Town(:mill)
